@@ -1,0 +1,28 @@
+# Notes
+
+## Open questions
+SPEC.md leaves these open. Each has the answer that the program follows today.
+
+- **Who are "most"?** More than half of all a node's neighbors, which are all the other nodes. A tie
+  isn't most, and a neighbor that was never heard doesn't count against it. So when two nodes, or
+  two equal halves, disagree, all of them stop: nothing tells them which side is right.
+- **Does evidence grow old?** No. A neighbor's last answer stands until its next one, or until the
+  node restarts, so that a runaway node isn't freed by losing its network. The price is that a
+  good node stays stopped if most of its neighbors had bad clocks when they went silent.
+- **May a node stamp before it has any evidence?** Only after a short wait. One stamp from a clock
+  that's a day fast would keep all of that node's later stamps a day ahead. But if its neighbors
+  stay silent it does go on, since the spec stops a node only when they disagree.
+- **How far in the future is too far?** More than `max-offset` past the receiver's wall clock. It
+  isn't measured from the receiver's last stamp, or a chain of messages could walk it ever further.
+- **Where does a refusal go in an ordered history?** It has no stamp, so refusals follow the stamped
+  events in a list of their own, in the order in which they happened.
+
+## Rules that must always hold
+1. An accepted message's receipt is stamped later than its sending.
+2. A node's stamps strictly increase, across restarts and backward clock jumps.
+3. A stamp too far in the future is refused, and moves neither the receiver's clock nor its ceiling.
+4. A node issues no stamp while most of its neighbors disagree with its clock.
+5. A good clock is never isolated by a slow network, or by a minority of bad clocks.
+6. Stamps stay near wall time: never behind the node's wall clock, and never pushed more than
+   `max-offset` (and one millisecond, if a counter is full) ahead of it by a message.
+7. The history shows every stamp, in order, and every refusal. No message vanishes without a line.
