@@ -1,0 +1,6 @@
+import ./stamp { Millis }
+
+// Why an event got no stamp.
+pub type Refusal =
+  | too_far_ahead(by: Millis)  // The message's stamp is this far past the wall clock.
+  | ceiling_not_saved
