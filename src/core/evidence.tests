@@ -1,0 +1,29 @@
+// At an uptime of 100, this neighbor's clock is between 5080 and 5090.
+const reading = Reading { asked_at: 10, answered_at: 20, wall: 5000 }
+
+fn disagrees_with(wall: Millis) -> Bool { reading.disagrees(Now { wall, uptime: 100 }, 500) }
+
+test disagrees_with {
+  4579 => true
+  4580 => false
+  5590 => false
+  5591 => true
+}
+
+test "a neighbor counts once, however often it answers" {
+  var evidence = Evidence(3)
+  for _ in 0..5 { evidence.record(1, reading) }
+  expect evidence.against(Now { wall: 0, uptime: 100 }, 500) == 1
+  expect evidence.unheard() == 2
+}
+
+test "a late answer doesn't replace a newer one" {
+  var evidence = Evidence(1)
+  evidence.record(0, reading)
+  evidence.record(0, Reading { asked_at: 5, answered_at: 30, wall: 0 })
+  expect evidence.readings[0] == reading
+
+  newer = Reading { asked_at: 40, answered_at: 50, wall: 0 }
+  evidence.record(0, newer)
+  expect evidence.readings[0] == newer
+}
