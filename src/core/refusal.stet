@@ -4,3 +4,5 @@ import ./stamp { Millis }
 pub type Refusal =
   | too_far_ahead(by: Millis)  // The message's stamp is this far past the wall clock.
   | ceiling_not_saved
+  | isolated
+  | starting  // Too few neighbors have answered since the node started.

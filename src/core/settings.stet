@@ -9,4 +9,6 @@ pub data Settings {
   // How far past the wall clock a new ceiling is put. A longer lead means fewer disk writes, but
   // stamps that are further ahead just after a restart.
   ceiling_lead: Span = 100,
+  // How long a node that has just started waits for its neighbors' answers before it stamps anyway.
+  startup_wait: Span = 2000,
 }

@@ -1,0 +1,82 @@
+// The rules that each node follows: a hybrid clock that stamps only while its neighbors allow it.
+//
+// Its owner sends a `probe` to each neighbor from time to time, replies to theirs with `answer`,
+// and passes the replies to `hear`. Probes carry no stamps, so an isolated node keeps exchanging
+// them, which is how it learns that it may rejoin. Events are stamped in the steps that HybridClock
+// gives.
+import ./evidence { Evidence, Now, Reading }
+import ./hybrid_clock { HybridClock }
+import ./refusal { Refusal }
+import ./settings { Settings }
+import ./stamp { Millis, Stamp }
+
+pub data Probe { boot: Int, asked_at: Millis }
+pub data Answer { probe: Probe, wall: Millis }
+
+pub type Standing = trusted | starting | isolated
+
+pub type Node { boot: Int, pub readonly clock: HybridClock, pub readonly evidence: Evidence }
+
+// `boot` has to differ each time that this node starts, and `ceiling` is what's on its disk.
+pub fn Node.start(settings: Settings, neighbors: Size, boot: Int, ceiling: Millis) -> Node {
+  Node { boot, clock: HybridClock.resume(settings, ceiling), evidence: Evidence(neighbors) }
+}
+
+pub fn Node.probe(self, now: Now) -> Probe { Probe { boot: @boot, asked_at: now.uptime } }
+
+pub fn answer(probe: Probe, now: Now) -> Answer { Answer { probe, wall: now.wall } }
+
+pub fn Node.hear(edit self, now: Now, neighbor: Size, answer: Answer) {
+  claim @clock == old @clock
+
+  // A probe from before a restart was timed by another uptime, which means nothing now.
+  if answer.probe.boot != @boot { return }
+  @evidence.record(neighbor, Reading {
+    asked_at: answer.probe.asked_at,
+    answered_at: now.uptime,
+    wall: answer.wall,
+  })
+}
+
+// How many neighbors disagree with this node's wall clock.
+pub fn Node.against(self, now: Now) -> Int { @evidence.against(now, @clock.settings.max_offset) }
+
+pub spec fn is_outvoted(node: Node, now: Now) -> Bool {
+  readings = node.evidence.readings
+  max_offset = node.clock.settings.max_offset
+  against = readings.count(held => held is some(reading) and reading.disagrees(now, max_offset))
+  against > readings.size - against
+}
+
+pub fn Node.standing(self, now: Now) -> Standing {
+  claim (result == :isolated) == is_outvoted(self, now)
+  claim if result == :starting { now.uptime < @clock.settings.startup_wait }
+
+  against = @against(now)
+  half = @evidence.readings.size / 2
+  if against > half { return :isolated }
+
+  // Those who haven't answered yet could still make a majority against it.
+  is_undecided = against + @evidence.unheard() > half
+  if is_undecided and now.uptime < @clock.settings.startup_wait { :starting } else { :trusted }
+}
+
+pub fn Node.ceiling_to_save(self, now: Now, received: Stamp?) -> Millis? {
+  // A runaway clock mustn't reach the disk, or it would come back after the clock was mended.
+  if @standing(now) != :trusted { return none }
+  @clock.ceiling_to_save(now.wall, received)
+}
+
+pub fn Node.confirm_saved(edit self, ceiling: Millis) { @clock.confirm_saved(ceiling) }
+
+// Stamps an event, or fails with a Refusal.
+pub fn Node.stamp(edit self, now: Now, received: Stamp?) -> Stamp {
+  claim if is_outvoted(old self, now) { fails }
+  claim if fails { identical(self, old self) }
+
+  match @standing(now) {
+    :isolated => fail Refusal.isolated
+    :starting => fail Refusal.starting
+    :trusted => @clock.stamp(now.wall, received)
+  }
+}
