@@ -6,3 +6,4 @@ pub type Refusal =
   | ceiling_not_saved
   | isolated
   | starting  // Too few neighbors have answered since the node started.
+  | down      // The node has crashed.

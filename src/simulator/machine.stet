@@ -1,0 +1,88 @@
+// A simulated server: a disk that outlives crashes, and a node that doesn't. Every stamp in a
+// simulation comes from `Machine.stamp`, so the rules that span restarts are claimed here. The
+// claims hold for any `now`, and so for any behavior of the clocks.
+import ../core/evidence { Now }
+import ../core/hybrid_clock { no_ceiling }
+import ../core/node { Answer, Node, is_outvoted }
+import ../core/refusal { Refusal }
+import ../core/settings { Settings }
+import ../core/stamp { Millis, Stamp }
+
+pub type Machine {
+  settings: Settings,
+  neighbors: Size,
+  boots: Int = 0,
+  saved_ceiling: Millis = no_ceiling,
+  pub is_disk_broken: Bool = false,
+  pub readonly node: Node? = none,                  // It's none while the machine is down.
+  issued: ProofOnly<List<Stamp>> = proof_only([]),  // Every stamp so far, from every boot.
+}
+  // A machine's stamps strictly increase, and a crash doesn't excuse it from the earlier ones.
+  claim every i in 1..@issued.size { @issued[i - 1] < @issued[i] }
+  claim every method except [stamp] { @issued == old @issued }
+
+  // The reason is that the disk covers every stamp, and a running node is past them all.
+  claim every stamp in @issued { stamp.time <= @saved_ceiling }
+  claim if @node is some(running) {
+    running.clock.ceiling == @saved_ceiling
+      and running.clock.settings == @settings
+      and every stamp in @issued { stamp <= running.clock.last }
+  }
+
+// Returns a machine that's down, with an empty disk.
+pub fn Machine.new(settings: Settings, neighbors: Size) -> Machine {
+  Machine { settings, neighbors }
+}
+
+pub fn Machine.crash(edit self) { @node = none }
+
+// Starts a node from what's on disk, in place of any that was running.
+pub fn Machine.boot(edit self) {
+  @boots += 1
+  @node = Node.start(@settings, @neighbors, @boots, @saved_ceiling)
+}
+
+pub fn Machine.hear(edit self, now: Now, neighbor: Size, answer: Answer) {
+  if edit @node is some(running) { running.hear(now, neighbor, answer) }
+}
+
+spec fn is_too_far_ahead(received: Stamp?, now: Now, settings: Settings) -> Bool {
+  received is some(sent) and sent.time - now.wall > settings.max_offset
+}
+
+// Stamps an event, or fails with a Refusal. For a receipt, `received` is the message's stamp.
+pub fn Machine.stamp(edit self, now: Now, received: Stamp?) -> Stamp {
+  claim if succeeds { @issued == old @issued + [result] }
+  claim if succeeds and received is some(sent) { result > sent }
+
+  // What has to be refused is refused, and a refusal changes nothing, in memory or on disk.
+  claim if is_too_far_ahead(received, now, @settings) { fails }
+  claim if old @node is some(was) and is_outvoted(was, now) { fails }
+  claim if fails { identical(self, old self) }
+
+  // Nothing else is refused, once the node has finished starting and while its disk works.
+  claim if old @node is some(was) and not is_outvoted(was, now) and not @is_disk_broken {
+    if now.uptime >= @settings.startup_wait and not is_too_far_ahead(received, now, @settings) {
+      succeeds
+    }
+  }
+
+  // Stamps and ceilings stay near the wall clock. The 1 is for a counter that was full.
+  claim if succeeds and old @node is some(was) {
+    now.wall <= result.time <= max(now.wall + @settings.max_offset, was.clock.last.time) + 1
+  }
+
+  claim if succeeds and @saved_ceiling != old @saved_ceiling {
+    @saved_ceiling <= max(result.time, now.wall + @settings.ceiling_lead)
+  }
+
+  edit running = @node else fail Refusal.down
+  if running.ceiling_to_save(now, received) is some(ceiling) and not @is_disk_broken {
+    @saved_ceiling = ceiling
+    running.confirm_saved(ceiling)
+  }
+
+  stamp = running.stamp(now, received)
+  @issued = proof_only(@issued + [stamp])
+  stamp
+}
