@@ -1,0 +1,119 @@
+// Reads a scenario from its text. README.md describes the format.
+import time
+import ../core/settings { Span }
+import ../core/stamp { Millis }
+import ./hardware_clock { Drift }
+import ./network { NodeId }
+import ./scenario { Action, Interval, Scenario, Step }
+
+pub data BadLine { line_number: Int, message: Text }
+pub data NoNodes {}
+
+data Problem { message: Text }
+
+fn duration(word: Str) -> Millis {
+  length = time.parse_duration(word)
+    else fail Problem { message: "expected a duration such as 250ms or 1.5s, not '{word}'" }
+  if length.micros() % 1000 != 0 {
+    fail Problem { message: "'{word}' isn't a whole number of milliseconds" }
+  }
+
+  length.ms()
+}
+
+fn span(word: Str) -> Span {
+  Span.of(duration(word)) else fail Problem { message: "'{word}' can't be negative" }
+}
+
+type Percent = Decimal(4)  // So that a unit is one part in a million.
+
+fn drift(word: Str) -> Drift {
+  if word.strip_suffix("%") is some(number) and Percent.read(number) is some(percent) {
+    if Drift.of(percent.units) is some(rate) { return rate }
+  }
+
+  fail Problem {
+    message: "expected a drift from -100% to +10000%, in up to 4 places, not '{word}'",
+  }
+}
+
+type Parser { scenario: Scenario = Scenario {}, ids: Map<Text, NodeId> = Map() }
+
+fn Parser.node(self, name: Str) -> NodeId {
+  @ids.get(name) else fail Problem { message: "no earlier 'nodes' line names '{name}'" }
+}
+
+// The far end of a link from `near`.
+fn Parser.peer(self, near: Str, name: Str) -> NodeId {
+  if name == near { fail Problem { message: "'{name}' has no link to itself" } }
+  @node(name)
+}
+
+fn Parser.action(self, words: [Str]) -> Action {
+  match words {
+    ["local", a] => :local(@node(a))
+    ["send", a, b] => :send(@node(a), @peer(a, b))
+    ["request", a, b] => :request(@node(a), @peer(a, b))
+    ["clock", a, offset] => :fault(@node(a), :set_clock(duration(offset)))
+    ["drift", a, rate] => :fault(@node(a), :set_drift(drift(rate)))
+    ["crash", a] => :fault(@node(a), :crash)
+    ["restart", a] => :fault(@node(a), :restart)
+    ["break-disk", a] => :fault(@node(a), :break_disk)
+    ["mend-disk", a] => :fault(@node(a), :mend_disk)
+    ["cut", a] => :fault(@node(a), :cut(none))
+    ["cut", a, b] => :fault(@node(a), :cut(@peer(a, b)))
+    ["heal", a] => :fault(@node(a), :heal(none))
+    ["heal", a, b] => :fault(@node(a), :heal(@peer(a, b)))
+    ["delay", a, b, delay] => :fault(@node(a), :set_delay(@peer(a, b), span(delay)))
+    ["wait"] => :wait
+    else => fail Problem { message: "expected a step such as 'send a b', not '{words.join(" ")}'" }
+  }
+}
+
+fn Parser.add_node(edit self, name: Str) {
+  if @ids.has(name) {
+    fail Problem { message: "there's already a node named '{name}'" }
+  }
+
+  @ids[name] = @scenario.names.size
+  @scenario.names.push(name)
+}
+
+fn Parser.set(edit self, name: Str, value: Str) {
+  match name {
+    "max-offset" => @scenario.settings.max_offset = span(value)
+    "ceiling-lead" => @scenario.settings.ceiling_lead = span(value)
+    "startup-wait" => @scenario.settings.startup_wait = span(value)
+    "delay" => @scenario.delay = span(value)
+    "probe-every" => @scenario.probe_every = Interval.of(duration(value))
+      else fail Problem { message: "probe-every has to be at least 1ms" }
+    else => fail Problem { message: "there's no setting named '{name}'" }
+  }
+}
+
+fn Parser.add_line(edit self, line: [u8]) {
+  (content, _) = line.cut('#')
+  text = content.utf8() else fail Problem { message: "the line isn't UTF-8" }
+  words = text.words().list()
+  match words {
+    [] => {}
+    ["nodes", ..] => for name in words[1..] { @add_node(name) }
+    ["set", name, value] => @set(name, value)
+    ["set", ..] => fail Problem { message: "expected 'set NAME DURATION'" }
+    [when, ..] => @scenario.steps.push(Step { time: span(when), action: @action(words[1..]) })
+  }
+}
+
+// Fails with BadLine or NoNodes.
+pub fn parse(input: [u8]) -> Scenario {
+  var parser = Parser {}, line_number = 0
+  without_byte_order_mark = input.strip_prefix("\u{feff}") else input
+  for line in without_byte_order_mark.split('\n') {
+    line_number += 1
+    parser.add_line(line) catch problem { fail BadLine { line_number, message: problem.message } }
+  }
+
+  if parser.ids.is_empty() { fail NoNodes {} }
+  parser.scenario.steps.sort_by_int(step => step.time)
+  take parser.scenario
+}

@@ -1,0 +1,74 @@
+import ../core/settings { Settings }
+
+test "reads nodes and settings, and sorts steps by time and then by line" {
+  text = """
+    # Comments and blank lines are skipped.
+
+    nodes a b
+    set max-offset 1s
+    set ceiling-lead 0s
+    set startup-wait 1m
+    set delay 20ms  # on each link
+    set probe-every 250ms
+    nodes c
+    1.5s send c a
+    1500ms local b
+    0s wait
+    """
+  expect parse(text) == Scenario {
+    names: ["a", "b", "c"],
+    settings: Settings { max_offset: 1000, ceiling_lead: 0, startup_wait: 60_000 },
+    delay: 20,
+    probe_every: 250,
+    steps: [
+      Step { time: 0, action: :wait },
+      Step { time: 1500, action: :send(2, 0) },
+      Step { time: 1500, action: :local(1) },
+    ],
+  }
+}
+
+fn action_of(step: Str) -> Action { parse("\u{feff}nodes a b\r\n0s {step}\r\n").steps[0].action }
+
+test action_of {
+  "request b a"      => :request(1, 0)
+  "clock b +1h"      => :fault(1, :set_clock(3_600_000))
+  "clock b -1.5s"    => :fault(1, :set_clock(-1500))
+  "drift a +0.0001%" => :fault(0, :set_drift(1))
+  "drift a -100%"    => :fault(0, :set_drift(-1_000_000))
+  "crash a"          => :fault(0, :crash)
+  "restart a"        => :fault(0, :restart)
+  "break-disk a"     => :fault(0, :break_disk)
+  "mend-disk a"      => :fault(0, :mend_disk)
+  "cut a"            => :fault(0, :cut(none))
+  "cut a b"          => :fault(0, :cut(1))
+  "heal b"           => :fault(1, :heal(none))
+  "heal b a"         => :fault(1, :heal(0))
+  "delay a b 2s"     => :fault(0, :set_delay(1, 2000))
+}
+
+fn complaint(line: [u8]) -> Text {
+  _ = parse(concat(["nodes a b\n", line])) catch BadLine(bad) {
+    return "{bad.line_number}: {bad.message}"
+  }
+
+  "accepted"
+}
+
+test complaint {
+  "nodes b"            => "2: there's already a node named 'b'"
+  "1s send a c"        => "2: no earlier 'nodes' line names 'c'"
+  "1s send a a"        => "2: 'a' has no link to itself"
+  "1s send a"          => "2: expected a step such as 'send a b', not 'send a'"
+  "send a b"           => "2: expected a duration such as 250ms or 1.5s, not 'send'"
+  "99999y wait"        => "2: expected a duration such as 250ms or 1.5s, not '99999y'"
+  "-1s wait"           => "2: '-1s' can't be negative"
+  "1.5ms wait"         => "2: '1.5ms' isn't a whole number of milliseconds"
+  "1s drift a -101%"   => "2: expected a drift from -100% to +10000%, in up to 4 places, not '-101%'"
+  "set probe-every 0s" => "2: probe-every has to be at least 1ms"
+  "set speed 1s"       => "2: there's no setting named 'speed'"
+  "set delay"          => "2: expected 'set NAME DURATION'"
+  [u8(255)]            => "2: the line isn't UTF-8"
+}
+
+expect parse("# nothing\n") fails NoNodes {}
