@@ -1,0 +1,195 @@
+// Runs a scenario: it carries packets between the machines, applies the faults and keeps a history.
+import ../core/evidence { Now }
+import ../core/node { Answer, Probe, Standing, answer }
+import ../core/stamp { Millis, Stamp }
+import ./hardware_clock { HardwareClock }
+import ./history { Entry, Event, History, Incident, Kind, Message, Note }
+import ./machine { Machine }
+import ./network { Delivery, Network, NodeId }
+import ./scenario { Action, Fault, Interval, Scenario }
+
+type Packet = message(Message, sent: Stamp, sender_wall: Millis) | probe(Probe) | answer(Answer)
+
+data Member {
+  machine: Machine,
+  clock: HardwareClock = HardwareClock(),
+  noted_standing: Standing? = :trusted,  // What the history last said. It's none after a restart.
+}
+
+type Cluster {
+  members: List<Member>,
+  network: Network<Packet>,
+  probe_every: Interval,
+  next_probes: Millis,
+  time: Millis = 0,
+  messages: Int = 0,
+  messages_in_flight: Int = 0,
+  history: History = History {},
+}
+
+// A node numbers its neighbors from 0, leaving itself out.
+fn neighbor_number(node: NodeId, peer: NodeId) -> Size {
+  if peer > node { peer - 1 } else { peer }
+}
+
+// Returns a cluster whose nodes are up, and have just found that their clocks agree.
+fn Cluster.new(scenario: Scenario) -> Cluster {
+  size = scenario.names.size
+  var member = Member { machine: Machine(scenario.settings, size - 1) }
+  member.machine.boot()
+  now = member.clock.now(0)
+  probe = (member.machine.node else panic("it has just booted")).probe(now)
+  for neighbor in 0..size - 1 { member.machine.hear(now, neighbor, answer(probe, now)) }
+
+  Cluster {
+    members: List.filled(size, member),
+    network: Network.new<Packet>(size, scenario.delay),
+    probe_every: scenario.probe_every,
+    next_probes: scenario.probe_every,
+  }
+}
+
+fn Cluster.now(self, node: NodeId) -> Now { @members[node].clock.now(@time) }
+
+fn Cluster.note(edit self, node: NodeId, incident: Incident) {
+  @history.notes.push(Note { time: @time, node, incident })
+}
+
+fn Cluster.note_standing(edit self, node: NodeId) {
+  running = @members[node].machine.node else return
+  now = @now(node)
+  standing = running.standing(now)
+  if @members[node].noted_standing == standing { return }
+  against = running.against(now)
+  @members[node].noted_standing = standing
+  @note(node, :became(standing, against))
+}
+
+// Asks a node to stamp an event, and records the stamp or the refusal.
+fn Cluster.stamp(edit self, node: NodeId, event: Event) -> Stamp? {
+  @note_standing(node)
+  now = @now(node)
+  received: Stamp? = if event is :receipt(_, sent, _) { sent } else { none }
+  stamp = @members[node].machine.stamp(now, received) catch refusal {
+    @note(node, :refused(event, refusal))
+    return none
+  }
+
+  @history.entries.push(Entry { time: @time, node, wall: now.wall, stamp, event })
+  stamp
+}
+
+fn Cluster.send(edit self, kind: Kind, from: NodeId, to: NodeId) {
+  @messages += 1
+  message = Message { number: @messages, kind, from, to }
+  stamp = @stamp(from, :sending(message)) else return
+  packet = Packet.message(message, stamp, @now(from).wall)
+  if @network.send(@time, from, to, packet) {
+    @messages_in_flight += 1
+  } else {
+    @note(from, :lost(message))
+  }
+}
+
+fn Cluster.probe_neighbors(edit self, node: NodeId) {
+  @note_standing(node)
+  probe = (@members[node].machine.node else return).probe(@now(node))
+  for peer in 0..@members.size {
+    // The history leaves out probes, even lost ones.
+    if peer != node { _ = @network.send(@time, node, peer, :probe(probe)) }
+  }
+}
+
+fn Cluster.deliver(edit self, delivery: Delivery<Packet>) {
+  node = delivery.to
+  now = @now(node)
+  match delivery.packet {
+    :message(message, sent, sender_wall) => {
+      @messages_in_flight -= 1
+      is_accepted = @stamp(node, :receipt(message, sent, sender_wall)) is not none
+      if is_accepted and message.kind == :request {
+        @send(:reply(message.number), node, message.from)
+      }
+    }
+    :probe(probe) => if @members[node].machine.node is not none {
+      _ = @network.send(@time, node, delivery.from, :answer(answer(probe, now)))
+    }
+    :answer(heard) => {
+      @members[node].machine.hear(now, neighbor_number(node, delivery.from), heard)
+      @note_standing(node)
+    }
+  }
+}
+
+// Runs the next delivery or round of probes. Returns false if none is due by the deadline.
+fn Cluster.advance(edit self, deadline: Millis) -> Bool {
+  if @network.next_due(min(deadline, @next_probes)) is some(delivery) {
+    @time = delivery.time
+    @deliver(delivery)
+    return true
+  }
+
+  if @next_probes > deadline { return false }
+  @time = @next_probes
+  @next_probes += @probe_every
+  for node in 0..@members.size { @probe_neighbors(node) }
+  true
+}
+
+fn Cluster.set_cut(edit self, node: NodeId, peer: NodeId?, is_cut: Bool) {
+  if peer is some(other) { return @network.set_cut(node, other, is_cut) }
+  for other in 0..@members.size { @network.set_cut(node, other, is_cut) }
+}
+
+fn Cluster.restart(edit self, node: NodeId) {
+  edit member = @members[node]
+  member.clock.reboot(@time)
+  member.machine.boot()
+  member.noted_standing = none
+  @probe_neighbors(node)
+}
+
+fn Cluster.inject(edit self, node: NodeId, fault: Fault) {
+  @note(node, :fault(fault))
+  match fault {
+    :set_clock(offset) => @members[node].clock.set_offset(@time, offset)
+    :set_drift(drift) => @members[node].clock.set_drift(@time, drift)
+    :crash => @members[node].machine.crash()
+    :restart => @restart(node)
+    :break_disk => @members[node].machine.is_disk_broken = true
+    :mend_disk => @members[node].machine.is_disk_broken = false
+    :cut(peer) => @set_cut(node, peer, true)
+    :heal(peer) => @set_cut(node, peer, false)
+    :set_delay(to, delay) => @network.set_delay(node, to, delay)
+  }
+
+  @note_standing(node)
+}
+
+fn Cluster.act(edit self, action: Action) {
+  match action {
+    :local(node) => _ = @stamp(node, :local)
+    :send(from, to) => @send(:plain, from, to)
+    :request(from, to) => @send(:request, from, to)
+    :fault(node, fault) => @inject(node, fault)
+    :wait => {}
+  }
+}
+
+// Runs every step, and then goes on until the last message has arrived.
+pub fn run(scenario: Scenario) -> History {
+  require not scenario.names.is_empty()
+
+  var cluster = Cluster(scenario)
+  for step in scenario.steps {
+    while cluster.advance(step.time) {}
+    cluster.time = step.time
+    cluster.act(step.action)
+  }
+
+  while cluster.messages_in_flight > 0 { _ = cluster.advance(Int.max_value()) }
+
+  var history = take cluster.history
+  history.entries.sort_by(entry => (entry.stamp, entry.node))
+  history
+}
