@@ -8,6 +8,7 @@ const million = 1_000_000
 // In parts per million. The slowest clock stands still, and the fastest one's readings fit in an
 // Int for as long as a scenario can last.
 pub type Drift = Int where -million <= it <= 100 * million
+pub type Percent = Decimal(4)  // A drift as people write it. Its unit is one part in a million.
 
 pub type HardwareClock {
   drift: Drift = 0,

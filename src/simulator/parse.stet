@@ -2,7 +2,7 @@
 import time
 import ../core/settings { Span }
 import ../core/stamp { Millis }
-import ./hardware_clock { Drift }
+import ./hardware_clock { Drift, Percent }
 import ./network { NodeId }
 import ./scenario { Action, Interval, Scenario, Step }
 
@@ -24,8 +24,6 @@ fn duration(word: Str) -> Millis {
 fn span(word: Str) -> Span {
   Span.of(duration(word)) else fail Problem { message: "'{word}' can't be negative" }
 }
-
-type Percent = Decimal(4)  // So that a unit is one part in a million.
 
 fn drift(word: Str) -> Drift {
   if word.strip_suffix("%") is some(number) and Percent.read(number) is some(percent) {
