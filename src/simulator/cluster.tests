@@ -1,4 +1,6 @@
+import random
 import ./parse { parse }
+import ./scenario { Step }
 
 // Runs steps, with `;` between them, on the nodes a, b and c.
 fn run_steps(steps: Str) -> History { run(parse("nodes a b c\n" + steps.replace(";", "\n"))) }
@@ -70,4 +72,108 @@ test "a cut loses a message, and a crashed node or a broken disk refuses one" {
   expect troubles("0s send a b; 1ms crash b") == "1@5 refused down"
   expect troubles("0s break-disk b; 0s send a b; 1s mend-disk b; 1s send a b")
     == "1@5 refused ceiling_not_saved"
+}
+
+// Makes a busy scenario on five nodes, with every kind of fault. Only the first `bad_clocks` nodes
+// get clock faults.
+fn storm(seed: u32, bad_clocks: Int) -> Scenario {
+  var rng = random.new(seed), steps = List<Step>(), time = 0
+  for _ in 0..150 {
+    time += pick(edit rng, [0, 0, 1, 5, 40, 700])
+    node = rng.below(5)
+    peer = (node + 1 + rng.below(4)) % 5
+    bad = rng.below(bad_clocks)
+    action: Action = match rng.below(20) {
+      0 | 1 => :fault(bad, :set_clock(pick(edit rng, [0, 0, 0, -400, 499, 900, -60_000, 60_000])))
+      2 => :fault(bad, :set_drift(pick(edit rng, [0, 0, 200, -1_000_000, 1_000_000])))
+      3 => :fault(node, pick(edit rng, [Fault.crash, :restart, :restart, :restart]))
+      4 => :fault(node, pick(edit rng, [Fault.break_disk, :mend_disk, :mend_disk]))
+      5 => :fault(node, pick(edit rng, [Fault.cut(none), :cut(peer), :heal(none), :heal(peer)]))
+      6 => :fault(node, :set_delay(peer, pick(edit rng, [0, 5, 300, 4000])))
+      7..=9 => :local(node)
+      10..=14 => :send(node, peer)
+      else => :request(node, peer)
+    }
+
+    steps.push(Step { time, action })
+  }
+
+  Scenario { names: ["a", "b", "c", "d", "e"], steps }
+}
+
+fn pick<T: Copy>(edit rng: random.Rng, choices: [T]) -> T { choices[rng.below(choices.size)] }
+
+test "in any storm, the history puts causes first" (seed: u32) {
+  var sendings = Map<Int, Stamp>(), latest = Map<NodeId, Entry>()
+  entries = run(storm(seed, 5)).entries
+  expect entries.map(entry => entry.stamp).is_sorted()
+  for entry in entries {
+    if latest.get(entry.node) is some(previous) {
+      expect previous.stamp < entry.stamp and previous.time <= entry.time
+    }
+
+    latest[entry.node] = entry
+    match entry.event {
+      :local => {}
+      :sending(message) => sendings[message.number] = entry.stamp
+      :receipt(message, sent, _) => {
+        expect sendings.get(message.number) == sent
+        expect sent < entry.stamp and sent.time <= entry.wall + 500
+      }
+    }
+  }
+}
+
+test "in any storm, each step and each message is accounted for once" (seed: u32) {
+  scenario = storm(seed, 5)
+  history = run(scenario)
+  stamped = history.entries.map(entry => entry.event)
+  var attempts = copy stamped, ended = List<Int>()
+  for note in history.notes {
+    if note.incident is :refused(event, _) { attempts.push(event) }
+    if note.incident is :lost(message) { ended.push(message.number) }
+  }
+
+  var sent = List<Int>(), accepted_requests = List<Int>(), replied_to = List<Int>(), scripted = 0
+  for event in stamped {
+    if event is :sending(message) { sent.push(message.number) }
+    if event is :receipt(message, _, _) and message.kind == :request {
+      accepted_requests.push(message.number)
+    }
+  }
+
+  for event in attempts {
+    match event {
+      :receipt(message, _, _) => ended.push(message.number)
+      :sending(Message { kind: :reply(number), .. }) => replied_to.push(number)
+      :sending(_) | :local => scripted += 1
+    }
+  }
+
+  expect ended.sorted() == sent.sorted()
+  expect replied_to.sorted() == accepted_requests.sorted()
+  expect scripted == scenario.steps.count(step => step.action is not :fault(_, _))
+}
+
+test "two bad clocks in five can't isolate the others, or drag their stamps away" (seed: u32) {
+  scenario = storm(seed, 2)
+  history = run(scenario)
+  expect not history.notes.any(note => note.node >= 2 and note.incident is :became(:isolated, _))
+  for entry in history.entries {
+    if entry.node < 2 { continue }
+    restarts = scenario.steps.count(step => step.action == :fault(entry.node, :restart))
+    expect entry.time <= entry.stamp.time <= entry.time + 500 + restarts
+  }
+}
+
+test "the storms reach every refusal" {
+  var seen = Set<Text>()
+  for seed in 0..10 {
+    for note in run(storm(u32(seed), 2)).notes {
+      if note.incident is :refused(_, refusal) { seen.add("{refusal}".cut('(').0) }
+    }
+  }
+
+  expect seen.keys().sorted()
+    == ["ceiling_not_saved", "down", "isolated", "starting", "too_far_ahead"]
 }
