@@ -26,3 +26,23 @@ SPEC.md leaves these open. Each has the answer that the program follows today.
 6. Stamps stay near wall time: never behind the node's wall clock, and never pushed more than
    `max-offset` (and one millisecond, if a counter is full) ahead of it by a message.
 7. The history shows every stamp, in order, and every refusal. No message vanishes without a line.
+
+## Other rules that a user would notice
+- An isolated or starting node refuses every event, receipts included. A refused message is dropped,
+  and a refused request gets no reply.
+- If several reasons apply, the first of these is given: down, isolated, starting, too far in the
+  future, ceiling can't be saved.
+- A stamp is never taken back. A node that stamped while its clock was ahead keeps counting from
+  there once it's mended, and others refuse its messages until real time has nearly caught up.
+- A neighbor disagrees only if the round trip can't explain the difference. So over slow links, a
+  clock can be wrong by `max-offset` plus the round trip and still be trusted.
+- Drift shows only in new answers, so a node that drifts while it's cut off goes on stamping. A jump
+  shows at once.
+- A counter runs to 65,535, and then carries into the next millisecond.
+- All nodes begin up, with true clocks, empty disks and a reading of every neighbor.
+- Within one millisecond, packets that are due arrive first, then any probes go out, and then the
+  steps run in the order of their lines.
+- A cut loses what's sent while it lasts, and not what's already on its way. A message that reaches
+  a crashed node is listed as refused.
+- Messages are numbered as they're attempted, so a refused send uses up a number.
+- The end of a startup wait is listed when it's next noticed, at the node's next event or probe.
