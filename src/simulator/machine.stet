@@ -72,6 +72,7 @@ pub fn Machine.stamp(edit self, now: Now, received: Stamp?) -> Stamp {
     now.wall <= result.time <= max(now.wall + @settings.max_offset, was.clock.last.time) + 1
   }
 
+  claim if succeeds { @node is some(after) and after.clock.last == result }
   claim if succeeds and @saved_ceiling != old @saved_ceiling {
     @saved_ceiling <= max(result.time, now.wall + @settings.ceiling_lead)
   }
