@@ -9,7 +9,7 @@ import ./stamp { Millis }
 pub data Now { wall: Millis, uptime: Millis }
 
 // A neighbor's clock showed `wall` at some point between these two uptimes of ours.
-pub data Reading { asked_at: Millis, answered_at: Millis, wall: Millis }
+pub data Reading { probe_number: Int, asked_at: Millis, answered_at: Millis, wall: Millis }
 
 // How far a neighbor's clock really is from ours, if it was read at the uptime `read_at`.
 pub spec fn true_offset(reading: Reading, read_at: Int, now: Now) -> Int {
@@ -40,9 +40,10 @@ pub fn Evidence.new(neighbors: Size) -> Evidence {
   Evidence { readings: List.filled(neighbors, none) }
 }
 
-// Keeps the answer to the latest question, even if answers arrive out of order.
+// Keeps the answer to the latest probe, even if answers arrive out of order. Probes are compared by
+// number, since a clock that has stopped sends them all at the same uptime.
 pub fn Evidence.record(edit self, neighbor: Size, reading: Reading) {
-  if @readings[neighbor] is some(held) and held.asked_at > reading.asked_at { return }
+  if @readings[neighbor] is some(held) and held.probe_number > reading.probe_number { return }
   @readings[neighbor] = reading
 }
 

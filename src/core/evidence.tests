@@ -1,5 +1,5 @@
 // At an uptime of 100, this neighbor's clock is between 5080 and 5090.
-const reading = Reading { asked_at: 10, answered_at: 20, wall: 5000 }
+const reading = Reading { probe_number: 2, asked_at: 10, answered_at: 20, wall: 5000 }
 
 fn disagrees_with(wall: Millis) -> Bool { reading.disagrees(Now { wall, uptime: 100 }, 500) }
 
@@ -20,10 +20,10 @@ test "a neighbor counts once, however often it answers" {
 test "a late answer doesn't replace a newer one" {
   var evidence = Evidence(1)
   evidence.record(0, reading)
-  evidence.record(0, Reading { asked_at: 5, answered_at: 30, wall: 0 })
+  evidence.record(0, Reading { probe_number: 1, asked_at: each(5, 10), answered_at: 30, wall: 0 })
   expect evidence.readings[0] == reading
 
-  newer = Reading { asked_at: 40, answered_at: 50, wall: 0 }
+  newer = Reading { probe_number: 3, asked_at: 40, answered_at: 50, wall: 0 }
   evidence.record(0, newer)
   expect evidence.readings[0] == newer
 }

@@ -10,19 +10,27 @@ import ./refusal { Refusal }
 import ./settings { Settings }
 import ./stamp { Millis, Stamp }
 
-pub data Probe { boot: Int, asked_at: Millis }
+pub data Probe { boot: Int, number: Int, asked_at: Millis }
 pub data Answer { probe: Probe, wall: Millis }
 
 pub type Standing = trusted | starting | isolated
 
-pub type Node { boot: Int, pub readonly clock: HybridClock, pub readonly evidence: Evidence }
+pub type Node {
+  boot: Int,
+  probes: Int = 0,  // How many it has made since it started.
+  pub readonly clock: HybridClock,
+  pub readonly evidence: Evidence,
+}
 
 // `boot` has to differ each time that this node starts, and `ceiling` is what's on its disk.
 pub fn Node.start(settings: Settings, neighbors: Size, boot: Int, ceiling: Millis) -> Node {
   Node { boot, clock: HybridClock.resume(settings, ceiling), evidence: Evidence(neighbors) }
 }
 
-pub fn Node.probe(self, now: Now) -> Probe { Probe { boot: @boot, asked_at: now.uptime } }
+pub fn Node.probe(edit self, now: Now) -> Probe {
+  @probes += 1
+  Probe { boot: @boot, number: @probes, asked_at: now.uptime }
+}
 
 pub fn answer(probe: Probe, now: Now) -> Answer { Answer { probe, wall: now.wall } }
 
@@ -32,6 +40,7 @@ pub fn Node.hear(edit self, now: Now, neighbor: Size, answer: Answer) {
   // A probe from before a restart was timed by another uptime, which means nothing now.
   if answer.probe.boot != @boot { return }
   @evidence.record(neighbor, Reading {
+    probe_number: answer.probe.number,
     asked_at: answer.probe.asked_at,
     answered_at: now.uptime,
     wall: answer.wall,

@@ -7,7 +7,8 @@ fn hearing(offsets: [Int?]) -> Node {
   var node = Node.start(Settings {}, offsets.size, 1, no_ceiling)
   for neighbor, heard in offsets {
     offset = heard else continue
-    node.hear(soon, neighbor, answer(node.probe(soon), Now { wall: 10_000 + offset, uptime: 0 }))
+    probe = node.probe(soon)
+    node.hear(soon, neighbor, answer(probe, Now { wall: 10_000 + offset, uptime: 0 }))
   }
 
   node
@@ -50,7 +51,8 @@ test "a jump isolates a node at once and for as long as it lasts, and leaves no 
 }
 
 test "an answer to a probe from before a restart is ignored" {
-  stale = answer(hearing([none]).probe(soon), soon)
+  var earlier = hearing([none])
+  stale = answer(earlier.probe(soon), soon)
   var node = Node.start(Settings {}, 1, 2, no_ceiling)
   node.hear(soon, 0, stale)
   expect node.evidence.unheard() == 1

@@ -38,7 +38,7 @@ fn Cluster.new(scenario: Scenario) -> Cluster {
   var member = Member { machine: Machine(scenario.settings, size - 1) }
   member.machine.boot()
   now = member.clock.now(0)
-  probe = (member.machine.node else panic("it has just booted")).probe(now)
+  probe = member.machine.probe(now) else panic("it has just booted")
   for neighbor in 0..size - 1 { member.machine.hear(now, neighbor, answer(probe, now)) }
 
   Cluster {
@@ -93,7 +93,8 @@ fn Cluster.send(edit self, kind: Kind, from: NodeId, to: NodeId) {
 
 fn Cluster.probe_neighbors(edit self, node: NodeId) {
   @note_standing(node)
-  probe = (@members[node].machine.node else return).probe(@now(node))
+  now = @now(node)
+  probe = @members[node].machine.probe(now) else return
   for peer in 0..@members.size {
     // The history leaves out probes, even lost ones.
     if peer != node { _ = @network.send(@time, node, peer, :probe(probe)) }

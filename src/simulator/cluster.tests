@@ -53,6 +53,13 @@ test "neither a restart nor a cut frees a runaway" {
       + "2@60000 refused isolated"
 }
 
+test "a late answer doesn't free a runaway whose clock has stopped" {
+  // The answers to the first probe agree with c, and arrive long after those that don't.
+  steps = "0s delay a c 10s; 0s delay b c 10s; 1s drift c -100%; "
+    + "1500ms delay a c 5ms; 1500ms delay b c 5ms; 11005ms local c"
+  expect troubles(steps) == "2@2010 isolated, 2@11005 refused isolated"
+}
+
 test "a node that restarts alone stamps after its wait, and others refuse a bad stamp" {
   expect troubles("0s cut c; 0s restart c; 0s clock c +1h; 2500ms heal c; 2500ms send c a")
     == "2@0 starting, 2@2000 trusted, 0@2505 refused too_far_ahead(3599995)"

@@ -3,7 +3,7 @@
 // claims hold for any `now`, and so for any behavior of the clocks.
 import ../core/evidence { Now }
 import ../core/hybrid_clock { no_ceiling }
-import ../core/node { Answer, Node, is_outvoted }
+import ../core/node { Answer, Node, Probe, is_outvoted }
 import ../core/refusal { Refusal }
 import ../core/settings { Settings }
 import ../core/stamp { Millis, Stamp }
@@ -40,6 +40,12 @@ pub fn Machine.crash(edit self) { @node = none }
 pub fn Machine.boot(edit self) {
   @boots += 1
   @node = Node.start(@settings, @neighbors, @boots, @saved_ceiling)
+}
+
+// Returns none if the machine is down.
+pub fn Machine.probe(edit self, now: Now) -> Probe? {
+  edit running = @node else return none
+  running.probe(now)
 }
 
 pub fn Machine.hear(edit self, now: Now, neighbor: Size, answer: Answer) {
