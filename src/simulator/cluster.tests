@@ -81,6 +81,40 @@ test "a cut loses a message, and a crashed node or a broken disk refuses one" {
     == "1@5 refused ceiling_not_saved"
 }
 
+test "max-offset sets how far a clock may be off, and how far ahead a stamp may be" {
+  expect troubles("set max-offset 2s; 0s clock c +2s; 0s send c a; 3s wait") == ""
+  expect troubles("set max-offset 2s; 0s clock c +2001ms") == "2@0 isolated"
+  expect troubles("set max-offset 50ms; 0s drift c +100%; 55ms send c a; 56ms send c b")
+    == "1@61 refused too_far_ahead(51)"
+}
+
+test "ceiling-lead sets where a restarted node goes on from" {
+  expect stamps("set ceiling-lead 3s; 1s local a; 1s restart a; 2s local a") == "0:1000#0 0:4001#0"
+}
+
+test "startup-wait sets how long silent neighbors hold a node back" {
+  expect troubles("set startup-wait 7s; 0s cut c; 0s restart c; 6999ms local c; 7s local c")
+    == "2@0 starting, 2@6999 refused starting, 2@7000 trusted"
+  expect troubles("set startup-wait 0s; 0s cut c; 0s restart c; 0s local c") == "2@0 trusted"
+}
+
+test "probe-every sets every round of probes, and delay how long they take" {
+  expect troubles("set probe-every 10s; 25s drift c +100%; 1m wait") == "2@30010 isolated"
+  expect troubles("set probe-every 100ms; 5s drift c +100%; 7s wait") == "2@5610 isolated"
+  expect troubles("set delay 40ms; 5s drift c +100%; 7s wait") == "2@6080 isolated"
+}
+
+test "a clock that begins to drift after a quiet hour is isolated by the next probes" {
+  drift = each("+100%", "-100%")
+  expect troubles("1h drift c {drift}; 1h2s local c")
+    == "2@3601010 isolated, 2@3602000 refused isolated"
+}
+
+test "a crashed node's clock counts neither for a neighbor nor against it" {
+  expect troubles("0s crash a; 0s crash b; 0s restart c; 3s wait") == "2@0 starting, 2@2000 trusted"
+  expect troubles("0s crash a; 0s crash b; 0s clock a +1h; 0s clock b +1h; 3s local c") == ""
+}
+
 // Makes a busy scenario on five nodes, with every kind of fault. Only the first `bad_clocks` nodes
 // get clock faults.
 fn storm(seed: u32, bad_clocks: Int) -> Scenario {
