@@ -1,6 +1,5 @@
-import random
 import ./parse { parse }
-import ./scenario { Step }
+import ./storms { minority_size, storm }
 
 // Runs steps, with `;` between them, on the nodes a, b and c.
 fn run_steps(steps: Str) -> History { run(parse("nodes a b c\n" + steps.replace(";", "\n"))) }
@@ -115,38 +114,10 @@ test "a crashed node's clock counts neither for a neighbor nor against it" {
   expect troubles("0s crash a; 0s crash b; 0s clock a +1h; 0s clock b +1h; 3s local c") == ""
 }
 
-// Makes a busy scenario on five nodes, with every kind of fault. Only the first `bad_clocks` nodes
-// get clock faults.
-fn storm(seed: u32, bad_clocks: Int) -> Scenario {
-  var rng = random.new(seed), steps = List<Step>(), time = 0
-  for _ in 0..150 {
-    time += pick(edit rng, [0, 0, 1, 5, 40, 700])
-    node = rng.below(5)
-    peer = (node + 1 + rng.below(4)) % 5
-    bad = rng.below(bad_clocks)
-    action: Action = match rng.below(20) {
-      0 | 1 => :fault(bad, :set_clock(pick(edit rng, [0, 0, 0, -400, 499, 900, -60_000, 60_000])))
-      2 => :fault(bad, :set_drift(pick(edit rng, [0, 0, 200, -1_000_000, 1_000_000])))
-      3 => :fault(node, pick(edit rng, [Fault.crash, :restart, :restart, :restart]))
-      4 => :fault(node, pick(edit rng, [Fault.break_disk, :mend_disk, :mend_disk]))
-      5 => :fault(node, pick(edit rng, [Fault.cut(none), :cut(peer), :heal(none), :heal(peer)]))
-      6 => :fault(node, :set_delay(peer, pick(edit rng, [0, 5, 300, 4000])))
-      7..=9 => :local(node)
-      10..=14 => :send(node, peer)
-      else => :request(node, peer)
-    }
-
-    steps.push(Step { time, action })
-  }
-
-  Scenario { names: ["a", "b", "c", "d", "e"], steps }
-}
-
-fn pick<T: Copy>(edit rng: random.Rng, choices: [T]) -> T { choices[rng.below(choices.size)] }
-
 test "in any storm, the history puts causes first" (seed: u32) {
   var sendings = Map<Int, Stamp>(), latest = Map<NodeId, Entry>()
-  entries = run(storm(seed, 5)).entries
+  scenario = storm(seed, :everywhere)
+  entries = run(scenario).entries
   expect entries.map(entry => entry.stamp).is_sorted()
   for entry in entries {
     if latest.get(entry.node) is some(previous) {
@@ -159,14 +130,14 @@ test "in any storm, the history puts causes first" (seed: u32) {
       :sending(message) => sendings[message.number] = entry.stamp
       :receipt(message, sent, _) => {
         expect sendings.get(message.number) == sent
-        expect sent < entry.stamp and sent.time <= entry.wall + 500
+        expect sent < entry.stamp and sent.time <= entry.wall + scenario.settings.max_offset
       }
     }
   }
 }
 
 test "in any storm, each step and each message is accounted for once" (seed: u32) {
-  scenario = storm(seed, 5)
+  scenario = storm(seed, :everywhere)
   history = run(scenario)
   stamped = history.entries.map(entry => entry.event)
   var attempts = copy stamped, ended = List<Int>()
@@ -196,21 +167,27 @@ test "in any storm, each step and each message is accounted for once" (seed: u32
   expect scripted == scenario.steps.count(step => step.action is not :fault(_, _))
 }
 
-test "two bad clocks in five can't isolate the others, or drag their stamps away" (seed: u32) {
-  scenario = storm(seed, 2)
+test "a minority of bad clocks can't isolate the others, or drag their stamps away" (seed: u32) {
+  scenario = storm(seed, :in_a_minority)
   history = run(scenario)
-  expect not history.notes.any(note => note.node >= 2 and note.incident is :became(:isolated, _))
+  first_good = minority_size(scenario)
+  for note in history.notes {
+    if note.node >= first_good { expect note.incident is not :became(:isolated, _) }
+  }
+
+  // A restart goes on from the ceiling, and a millisecond past it.
+  lead = max(scenario.settings.max_offset, scenario.settings.ceiling_lead)
   for entry in history.entries {
-    if entry.node < 2 { continue }
+    if entry.node < first_good { continue }
     restarts = scenario.steps.count(step => step.action == :fault(entry.node, :restart))
-    expect entry.time <= entry.stamp.time <= entry.time + 500 + restarts
+    expect entry.time <= entry.stamp.time <= entry.time + lead + restarts
   }
 }
 
 test "the storms reach every refusal" {
   var seen = Set<Text>()
   for seed in 0..10 {
-    for note in run(storm(u32(seed), 2)).notes {
+    for note in run(storm(u32(seed), :in_a_minority)).notes {
       if note.incident is :refused(_, refusal) { seen.add("{refusal}".cut('(').0) }
     }
   }

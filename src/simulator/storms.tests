@@ -1,0 +1,83 @@
+// Generated scenarios, with busy traffic and every kind of fault.
+import random
+import ../core/settings { Settings }
+import ../core/stamp { Millis }
+import ./scenario { Action, Fault, Scenario, Step }
+
+// Which nodes get clock faults. The others keep true time.
+pub type BadClocks = everywhere | in_a_minority
+
+// The greatest number of nodes that's less than half. A storm's minority is its first nodes.
+pub fn minority_size(scenario: Scenario) -> Int { (scenario.names.size - 1) / 2 }
+
+fn pick<T: Copy>(edit rng: random.Rng, choices: [T]) -> T { choices[rng.below(choices.size)] }
+
+fn node_names(count: Int) -> List<Text> { List.filled_by(count, node => "n{node}") }
+
+fn random_cluster(edit rng: random.Rng) -> Scenario {
+  Scenario {
+    names: node_names(pick(edit rng, [1, 2, 3, 3, 4, 4, 5, 6, 7, 12])),
+    settings: Settings {
+      max_offset: pick(edit rng, [0, 20, 500, 3000]),
+      ceiling_lead: pick(edit rng, [0, 1, 100, 5000]),
+      startup_wait: pick(edit rng, [0, 7, 2000, 30_000]),
+    },
+    delay: pick(edit rng, [0, 1, 5, 60]),
+    probe_every: pick(edit rng, [50, 250, 1000, 10_000]),
+  }
+}
+
+fn clock_fault(edit rng: random.Rng, max_offset: Millis) -> Fault {
+  if rng.below(3) == 0 {
+    return :set_drift(pick(edit rng, [0, 0, 0, 200, -50_000, -1_000_000, 1_000_000, 100_000_000]))
+  }
+
+  distance = pick(edit rng, [0, 0, 0, max_offset - 1, max_offset, max_offset + 1, 400, 900, 60_000])
+  :set_clock(distance * pick(edit rng, [-1, 1]))
+}
+
+fn random_action(edit rng: random.Rng, scenario: Scenario, bad_clocks: BadClocks) -> Action {
+  size = scenario.names.size
+  node = rng.below(size)
+  bad_count = if bad_clocks == :everywhere { size } else { minority_size(scenario) }
+  match rng.below(20) {
+    0..=2 if bad_count > 0 =>
+      :fault(rng.below(bad_count), clock_fault(edit rng, scenario.settings.max_offset))
+    3 => :fault(node, pick(edit rng, [Fault.crash, :restart, :restart, :restart]))
+    4 => :fault(node, pick(edit rng, [Fault.break_disk, :mend_disk, :mend_disk]))
+    5..=16 if size > 1 => link_action(edit rng, scenario, node)
+    else => :local(node)
+  }
+}
+
+fn link_action(edit rng: random.Rng, scenario: Scenario, node: Size) -> Action {
+  size = scenario.names.size
+  peer = (node + 1 + rng.below(size - 1)) % size
+  match rng.below(12) {
+    0 => :fault(node, pick(edit rng, [Fault.cut(none), :cut(peer), :heal(none), :heal(peer)]))
+    1 => :fault(node, :set_delay(peer, pick(edit rng, [0, 5, 300, 4 * scenario.probe_every])))
+    2..=6 => :send(node, peer)
+    else => :request(node, peer)
+  }
+}
+
+// A test that calls this runs twice: on five nodes with the default settings, and on a cluster
+// whose size and settings come from the seed.
+pub fn storm(seed: u32, bad_clocks: BadClocks) -> Scenario {
+  var rng = random.new(seed), time = 0
+  var scenario = if each(true, false) {
+    Scenario { names: node_names(5) }
+  } else {
+    random_cluster(edit rng)
+  }
+
+  // The pace follows the probes', so that each storm spans some twenty rounds of them.
+  interval = scenario.probe_every
+  for _ in 0..150 {
+    time += pick(edit rng, [0, 0, 1, 5, interval / 25, interval * 7 / 10])
+    action = random_action(edit rng, scenario, bad_clocks)
+    scenario.steps.push(Step { time, action })
+  }
+
+  scenario
+}
