@@ -1,3 +1,4 @@
+import ./model { expected_history }
 import ./parse { parse }
 import ./storms { minority_size, storm }
 
@@ -112,6 +113,11 @@ test "a clock that begins to drift after a quiet hour is isolated by the next pr
 test "a crashed node's clock counts neither for a neighbor nor against it" {
   expect troubles("0s crash a; 0s crash b; 0s restart c; 3s wait") == "2@0 starting, 2@2000 trusted"
   expect troubles("0s crash a; 0s crash b; 0s clock a +1h; 0s clock b +1h; 3s local c") == ""
+}
+
+test "in any storm, the history is the plain model's" (seed: u32, bad_clocks: storms.BadClocks) {
+  scenario = storm(seed, bad_clocks)
+  expect run(scenario) == expected_history(scenario)
 }
 
 test "in any storm, the history puts causes first" (seed: u32) {

@@ -1,0 +1,253 @@
+// A slow, plain version of a whole simulation, written from README.md and NOTES.md. It shares only
+// data types with the program, and has to stay that way, or one slip would change both.
+import ../core/node { Standing }
+import ../core/refusal { Refusal }
+import ../core/stamp { Millis, Stamp }
+import ./history { Entry, Event, History, Incident, Kind, Message, Note }
+import ./scenario { Fault, Scenario }
+
+// Questions are numbered across the whole run.
+data Question { number: Int, boot: Int, uptime: Millis }
+
+// What a node has learned of a neighbor: its wall clock is the node's uptime plus `low` to `high`.
+data Opinion { question: Int, low: Millis, high: Millis }
+
+type Content = letter(Message, Stamp, Millis) | question(Question) | answer(Question, Millis)
+data Parcel { due: Millis, from: Size, to: Size, content: Content }
+
+data Server {
+  drifts: List<(Millis, Int)> = [(0, 0)],  // Each drift so far, with the time at which it began.
+  jumped_by: Millis = 0,
+  booted_at: Millis = 0,
+  boot: Int = 0,
+  is_up: Bool = true,
+  is_disk_broken: Bool = false,
+  ceiling: Millis? = none,
+  last: Stamp? = none,
+  opinions: Map<Size, Opinion> = Map(),
+  listed: Standing? = :trusted,
+}
+
+data World {
+  scenario: Scenario,
+  servers: List<Server> = [],
+  cuts: Set<(Size, Size)> = Set(),
+  delays: Map<(Size, Size), Millis> = Map(),
+  parcels: List<Parcel> = [],  // In the order in which they'll arrive.
+  time: Millis = 0,
+  rounds: Int = 0,
+  questions: Int = 0,
+  messages: Int = 0,
+  history: History = History {},
+}
+
+fn World.peers(self, node: Size) -> List<Size> {
+  List.filled_by(@scenario.names.size, peer => Size(peer)).filter(peer => peer != node)
+}
+
+fn World.ticks(self, node: Size, time: Millis) -> Millis {
+  var ticks = 0, until = time
+  for (since, drift) in reverse @servers[node].drifts {
+    if since >= until { continue }
+    ticks += (until - since) * (1_000_000 + drift) / 1_000_000
+    until = since
+  }
+
+  ticks
+}
+
+fn World.wall(self, node: Size) -> Millis { @ticks(node, @time) + @servers[node].jumped_by }
+
+fn World.uptime(self, node: Size) -> Millis {
+  @ticks(node, @time) - @ticks(node, @servers[node].booted_at)
+}
+
+// Also returns how many neighbors disagree.
+fn World.standing(self, node: Size) -> (Standing, Int) {
+  settings = @scenario.settings
+  opinions = @servers[node].opinions
+  own = @wall(node) - @uptime(node)
+  agreeing = opinions.count((_, opinion) => {
+    opinion.low - settings.max_offset <= own <= opinion.high + settings.max_offset
+  })
+
+  against = opinions.size - agreeing
+  neighbors = @servers.size - 1
+  if 2 * against > neighbors { return (:isolated, against) }
+  is_waiting = 2 * agreeing < neighbors and @uptime(node) < settings.startup_wait
+  (if is_waiting { :starting } else { :trusted }, against)
+}
+
+fn World.note(edit self, node: Size, incident: Incident) {
+  @history.notes.push(Note { time: @time, node, incident })
+}
+
+fn World.list_standing(edit self, node: Size) {
+  (standing, against) = @standing(node)
+  if @servers[node].is_up and @servers[node].listed != standing {
+    @servers[node].listed = standing
+    @note(node, :became(standing, against))
+  }
+}
+
+fn World.issue_stamp(edit self, node: Size, event: Event) -> Stamp {
+  if not @servers[node].is_up { fail Refusal.down }
+  (standing, _) = @standing(node)
+  if standing == :isolated { fail Refusal.isolated }
+  if standing == :starting { fail Refusal.starting }
+
+  wall = @wall(node)
+  var candidates: List<Stamp> = [Stamp { time: wall }]
+  if event is :receipt(_, sent, _) {
+    ahead = sent.time - wall
+    if ahead > @scenario.settings.max_offset { fail Refusal.too_far_ahead(ahead) }
+    candidates.push(just_after(sent))
+  }
+
+  edit server = @servers[node]
+  if server.last is some(last) { candidates.push(just_after(last)) }
+  stamp = candidates.max() else panic("the wall clock is a candidate")
+  if server.ceiling is not some(ceiling) or ceiling < stamp.time {
+    if server.is_disk_broken { fail Refusal.ceiling_not_saved }
+    server.ceiling = max(stamp.time, wall + @scenario.settings.ceiling_lead)
+  }
+
+  server.last = stamp
+  stamp
+}
+
+fn just_after(stamp: Stamp) -> Stamp {
+  count = stamp.counter + 1
+  Stamp { time: stamp.time + count / 65_536, counter: count % 65_536 }
+}
+
+fn World.attempt(edit self, node: Size, event: Event) -> Stamp? {
+  @list_standing(node)
+  stamp = @issue_stamp(node, event) catch refusal {
+    @note(node, :refused(event, refusal))
+    return none
+  }
+
+  @history.entries.push(Entry { time: @time, node, wall: @wall(node), stamp, event })
+  stamp
+}
+
+fn World.post(edit self, from: Size, to: Size, content: Content) {
+  if @cuts.has((from, to)) {
+    if content is :letter(message, _, _) { @note(from, :lost(message)) }
+    return
+  }
+
+  due = @time + (@delays.get((from, to)) else @scenario.delay)
+  place = @parcels.partition_point(parcel => parcel.due <= due)
+  @parcels.insert(place, Parcel { due, from, to, content })
+}
+
+fn World.send(edit self, kind: Kind, from: Size, to: Size) {
+  @messages += 1
+  message = Message { number: @messages, kind, from, to }
+  if @attempt(from, :sending(message)) is some(stamp) {
+    @post(from, to, :letter(message, stamp, @wall(from)))
+  }
+}
+
+fn World.ask_peers(edit self, node: Size) {
+  if not @servers[node].is_up { return }
+  @list_standing(node)
+  @questions += 1
+  question = Question { number: @questions, boot: @servers[node].boot, uptime: @uptime(node) }
+  for peer in @peers(node) { @post(node, peer, :question(question)) }
+}
+
+fn World.receive(edit self, parcel: Parcel) {
+  (node, peer) = (parcel.to, parcel.from)
+  match parcel.content {
+    :letter(message, sent, wall) => if @attempt(node, :receipt(message, sent, wall)) is not none {
+      if message.kind == :request { @send(:reply(message.number), node, peer) }
+    }
+    :question(question) => if @servers[node].is_up {
+      @post(node, peer, :answer(question, @wall(node)))
+    }
+    :answer(question, wall) => {
+      (low, high) = (wall - @uptime(node), wall - question.uptime)
+      edit server = @servers[node]
+      is_latest = (server.opinions.get(peer)?.question else 0) < question.number
+      if is_latest and question.boot == server.boot {
+        server.opinions[peer] = Opinion { question: question.number, low, high }
+      }
+
+      @list_standing(node)
+    }
+  }
+}
+
+fn World.next_round(self) -> Millis { (@rounds + 1) * @scenario.probe_every }
+
+fn World.next_time(self) -> Millis { min(@parcels.first()?.due else @next_round(), @next_round()) }
+
+fn World.run_next(edit self) {
+  @time = @next_time()
+  if @parcels.first()?.due == @time { return @receive(@parcels.remove(0)) }
+  @rounds += 1
+  for node in 0..@servers.size { @ask_peers(node) }
+}
+
+fn World.links(self, node: Size, peer: Size?) -> List<(Size, Size)> {
+  peers = @peers(node).filter(other => peer is none or peer == other)
+  peers.map(other => (node, other)) + peers.map(other => (other, node))
+}
+
+fn World.restart(edit self, node: Size) {
+  edit server = @servers[node]
+  server.is_up = true
+  server.boot += 1
+  server.booted_at = @time
+  server.last = server.ceiling.map(time => Stamp { time, counter: 65_535 })
+  server.opinions = Map()
+  server.listed = none
+  @ask_peers(node)
+}
+
+fn World.suffer(edit self, node: Size, fault: Fault) {
+  @note(node, :fault(fault))
+  match fault {
+    :set_clock(offset) => {
+      jump = @time + offset - @wall(node)
+      @servers[node].jumped_by += jump
+    }
+    :set_drift(drift) => @servers[node].drifts.push((@time, drift))
+    :crash => @servers[node].is_up = false
+    :restart => @restart(node)
+    :break_disk => @servers[node].is_disk_broken = true
+    :mend_disk => @servers[node].is_disk_broken = false
+    :cut(peer) => @cuts.extend(@links(node, peer))
+    :heal(peer) => for link in @links(node, peer) { _ = @cuts.swap_remove(link) }
+    :set_delay(to, delay) => @delays[(node, to)] = delay
+  }
+
+  @list_standing(node)
+}
+
+pub fn expected_history(scenario: Scenario) -> History {
+  var world = World { scenario }
+  for node in 0..scenario.names.size {
+    opinions = Map.of(world.peers(node), peer => (peer, Opinion { question: 0, low: 0, high: 0 }))
+    world.servers.push(Server { opinions })
+  }
+
+  for step in scenario.steps {
+    while world.next_time() <= step.time { world.run_next() }
+    world.time = step.time
+    match step.action {
+      :local(node) => _ = world.attempt(node, :local)
+      :send(from, to) => world.send(:plain, from, to)
+      :request(from, to) => world.send(:request, from, to)
+      :fault(node, fault) => world.suffer(node, fault)
+      :wait => {}
+    }
+  }
+
+  while world.parcels.any(parcel => parcel.content is :letter(_, _, _)) { world.run_next() }
+  world.history.entries.sort_by(entry => (entry.stamp.time, entry.stamp.counter, entry.node))
+  world.history
+}
