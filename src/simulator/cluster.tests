@@ -1,5 +1,6 @@
 import ./model { expected_history }
 import ./parse { parse }
+import ./scenario { Action, Scenario, Step }
 import ./storms { minority_size, storm }
 
 // Runs steps, with `;` between them, on the nodes a, b and c.
@@ -188,6 +189,88 @@ test "a minority of bad clocks can't isolate the others, or drag their stamps aw
     restarts = scenario.steps.count(step => step.action == :fault(entry.node, :restart))
     expect entry.time <= entry.stamp.time <= entry.time + lead + restarts
   }
+}
+
+// The next two tests judge by true time, and not by the readings that the nodes hold.
+
+// Whether a step leaves every node in touch with the others, and its clock at most twice too fast.
+fn keeps_in_touch(step: Step, scenario: Scenario) -> Bool {
+  :fault(_, fault) = step.action else return true
+  match fault {
+    :crash | :cut(_) | :set_delay(_, _) => false
+    :set_drift(drift) => drift <= 1_000_000
+    :restart => scenario.settings.startup_wait > 4 * scenario.delay
+    :set_clock(_) | :break_disk | :mend_disk | :heal(_) => true
+  }
+}
+
+test "a node in touch with a good majority never stamps from a clock that's far off" (seed: u32) {
+  rough = storm(seed, :in_a_minority)
+  scenario = Scenario { ..rough, steps: rough.steps.filter(step => keeps_in_touch(step, rough)) }
+  round_trip = 2 * scenario.delay
+  for entry in run(scenario).entries {
+    has_drifted = scenario.steps.any(step => {
+      step.time <= entry.time and step.action is :fault(node, :set_drift(_)) and node == entry.node
+    })
+
+    // A round trip can hide its own length, and drift is unseen until the next answers are back.
+    unseen_drift = if has_drifted { scenario.probe_every + round_trip } else { 0 }
+    expect (entry.wall - entry.time).abs()
+      <= scenario.settings.max_offset + round_trip + unseen_drift
+  }
+}
+
+// Adds a step, this long after the last one.
+fn then(edit scenario: Scenario, pause: Millis, action: Action) {
+  time = (scenario.steps.last()?.time else 0) + pause
+  scenario.steps.push(Step { time, action })
+}
+
+// Undoes every fault. Nodes that are up stay up, with whatever readings the storm left them.
+fn mend_everything(edit scenario: Scenario) {
+  for node in 0..scenario.names.size {
+    for fault in [Fault.set_drift(0), :set_clock(0), :mend_disk, :heal(none)] {
+      then(edit scenario, 0, :fault(node, fault))
+    }
+
+    for peer in 0..scenario.names.size {
+      if peer != node {
+        then(edit scenario, 0, :fault(node, :set_delay(peer, scenario.delay)))
+      }
+    }
+
+    crashed = scenario.steps.find_last_where(step => step.action == :fault(node, :crash))
+    restarted = scenario.steps.find_last_where(step => step.action == :fault(node, :restart))
+    if (crashed else -1) > (restarted else -1) { then(edit scenario, 0, :fault(node, :restart)) }
+  }
+}
+
+// The nodes that stamp an event of their own if all try to, this long after the last step.
+fn who_stamps(take scenario: Scenario, pause: Millis) -> List<NodeId> {
+  then(edit scenario, pause, :wait)
+  time = scenario.steps[scenario.steps.size - 1].time
+  for node in 0..scenario.names.size { then(edit scenario, 0, :local(node)) }
+  entries = run(scenario).entries.filter(entry => entry.time == time and entry.event == :local)
+  entries.map(entry => entry.node).sorted()
+}
+
+test "once any storm is mended all rejoin, and new runaways alone are stopped" (seed: u32) {
+  var scenario = storm(seed, :everywhere)
+  mend_everything(edit scenario)
+  everyone = List.filled_by(scenario.names.size, node => NodeId(node))
+  until_heard = scenario.probe_every + 2 * scenario.delay
+  expect who_stamps(scenario, until_heard) == everyone
+
+  // Each of these clocks gains or loses a second every second.
+  first_good = minority_size(scenario)
+  then(edit scenario, until_heard, :wait)
+  for node in 0..first_good {
+    drift = if (Int(seed) + node) % 2 == 0 { 1_000_000 } else { -1_000_000 }
+    then(edit scenario, 0, :fault(node, :set_drift(drift)))
+  }
+
+  until_too_far = scenario.settings.max_offset + scenario.delay + 1
+  expect who_stamps(scenario, until_too_far + until_heard) == everyone[first_good..]
 }
 
 test "the storms reach every refusal" {
