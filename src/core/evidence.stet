@@ -35,8 +35,11 @@ pub fn Reading.disagrees(self, now: Now, max_offset: Millis) -> Bool {
 
 // It has one place for each neighbor, so nobody can be counted twice.
 pub type Evidence { pub readonly readings: List<Reading?> }
+  claim every method { @readings.size == old @readings.size }
 
 pub fn Evidence.new(neighbors: Size) -> Evidence {
+  claim result.readings.size == neighbors and every held in result.readings { held is none }
+
   Evidence { readings: List.filled(neighbors, none) }
 }
 

@@ -16,26 +16,73 @@ pub data Answer { probe: Probe, wall: Millis }
 pub type Standing = trusted | starting | isolated
 
 pub type Node {
-  boot: Int,
-  probes: Int = 0,  // How many it has made since it started.
+  pub readonly boot: Int,
+  pub readonly probes: Int = 0,  // How many it has made since it started.
   pub readonly clock: HybridClock,
   pub readonly evidence: Evidence,
+}
+  // It keeps one place for each neighbor, and only an answer changes what's in them.
+  claim every method {
+    @boot == old @boot and @evidence.readings.size == old @evidence.readings.size
+  }
+  claim every method except [hear] { @evidence == old @evidence }
+  claim every method { @probes >= old @probes }
+
+pub spec fn has_heard_nobody(node: Node, neighbors: Int) -> Bool {
+  node.evidence.readings.size == neighbors and every held in node.evidence.readings { held is none }
 }
 
 // `boot` has to differ each time that this node starts, and `ceiling` is what's on its disk.
 pub fn Node.start(settings: Settings, neighbors: Size, boot: Int, ceiling: Millis) -> Node {
+  claim result.boot == boot and has_heard_nobody(result, neighbors)
+
   Node { boot, clock: HybridClock.resume(settings, ceiling), evidence: Evidence(neighbors) }
 }
 
 pub fn Node.probe(edit self, now: Now) -> Probe {
+  claim result.boot == @boot and result.asked_at == now.uptime
+  claim old @probes < result.number <= @probes  // So a later probe has a higher number.
+
   @probes += 1
   Probe { boot: @boot, number: @probes, asked_at: now.uptime }
 }
 
-pub fn answer(probe: Probe, now: Now) -> Answer { Answer { probe, wall: now.wall } }
+pub fn answer(probe: Probe, now: Now) -> Answer {
+  claim result.probe == probe and result.wall == now.wall
+
+  Answer { probe, wall: now.wall }
+}
+
+// Whether an answer is to a probe from this boot, and the neighbor hasn't answered a later one.
+pub spec fn is_news(node: Node, neighbor: Int, answer: Answer) -> Bool {
+  answer.probe.boot == node.boot
+    and (node.evidence.readings.get(neighbor) is not some(some(held))
+      or held.probe_number <= answer.probe.number)
+}
+
+// Whether `after` holds this answer in the neighbor's place, and all else that `before` held.
+pub spec fn has_kept(before: Node, after: Node, now: Now, neighbor: Int, answer: Answer) -> Bool {
+  after.evidence.readings.size == before.evidence.readings.size
+    and every place, held in after.evidence.readings {
+      if place == neighbor {
+        held is some(reading)
+          and reading.probe_number == answer.probe.number
+          and reading.asked_at == answer.probe.asked_at
+          and reading.answered_at == now.uptime
+          and reading.wall == answer.wall
+      } else {
+        held == before.evidence.readings[place]
+      }
+    }
+}
 
 pub fn Node.hear(edit self, now: Now, neighbor: Size, answer: Answer) {
   claim @clock == old @clock
+  claim if is_news(old self, neighbor, answer) {
+    has_kept(old self, self, now, neighbor, answer)
+  } else {
+    identical(self, old self)
+  }
 
   // A probe from before a restart was timed by another uptime, which means nothing now.
   if answer.probe.boot != @boot { return }

@@ -3,14 +3,14 @@
 // claims hold for any `now`, and so for any behavior of the clocks.
 import ../core/evidence { Now }
 import ../core/hybrid_clock { no_ceiling }
-import ../core/node { Answer, Node, Probe, is_outvoted }
+import ../core/node { Answer, Node, Probe, has_heard_nobody, has_kept, is_news, is_outvoted }
 import ../core/refusal { Refusal }
 import ../core/settings { Settings }
 import ../core/stamp { Millis, Stamp }
 
 pub type Machine {
-  settings: Settings,
-  neighbors: Size,
+  pub readonly settings: Settings,
+  pub readonly neighbors: Size,
   boots: Int = 0,
   saved_ceiling: Millis = no_ceiling,
   pub is_disk_broken: Bool = false,
@@ -29,6 +29,19 @@ pub type Machine {
       and every stamp in @issued { stamp <= running.clock.last }
   }
 
+  // A node has one place for each neighbor, and a boot number that no earlier node here had.
+  claim if @node is some(running) {
+    running.evidence.readings.size == @neighbors and running.boot == @boots
+  }
+
+  claim every method { @settings == old @settings and @neighbors == old @neighbors }
+  claim every method except [boot] { @boots == old @boots }
+
+  // Only an answer or a restart changes the readings.
+  claim every method except [hear, boot] {
+    if @node is some(after) { old @node is some(was) and after.evidence == was.evidence }
+  }
+
 // Returns a machine that's down, with an empty disk.
 pub fn Machine.new(settings: Settings, neighbors: Size) -> Machine {
   Machine { settings, neighbors }
@@ -38,17 +51,33 @@ pub fn Machine.crash(edit self) { @node = none }
 
 // Starts a node from what's on disk, in place of any that was running.
 pub fn Machine.boot(edit self) {
+  claim @boots > old @boots
+  claim @node is some(running) and has_heard_nobody(running, @neighbors)
+
   @boots += 1
   @node = Node.start(@settings, @neighbors, @boots, @saved_ceiling)
 }
 
 // Returns none if the machine is down.
 pub fn Machine.probe(edit self, now: Now) -> Probe? {
+  claim (result is none) == (old @node is none)
+  claim if result is some(probe) { probe.boot == @boots and probe.asked_at == now.uptime }
+  claim if result is some(probe) and old @node is some(was) {
+    @node is some(after) and was.probes < probe.number <= after.probes
+  }
+
   edit running = @node else return none
   running.probe(now)
 }
 
 pub fn Machine.hear(edit self, now: Now, neighbor: Size, answer: Answer) {
+  claim if answer.probe.boot < @boots { identical(self, old self) }
+  claim if old @node is some(was) and is_news(was, neighbor, answer) {
+    @node is some(after) and has_kept(was, after, now, neighbor, answer)
+  } else {
+    identical(self, old self)
+  }
+
   if edit @node is some(running) { running.hear(now, neighbor, answer) }
 }
 
