@@ -16,6 +16,22 @@ pub spec fn true_offset(reading: Reading, read_at: Int, now: Now) -> Int {
   (reading.wall + (now.uptime - read_at) - now.wall).abs()
 }
 
+// Whether our clock is too far behind even if the neighbor's was read at the end of the round trip,
+// or too far ahead even if it was read at the start.
+pub spec fn is_against(reading: Reading, now: Now, max_offset: Int) -> Bool {
+  wall_at_question = now.wall - (now.uptime - reading.asked_at)
+  wall_at_answer = now.wall - (now.uptime - reading.answered_at)
+  reading.wall - wall_at_answer > max_offset or wall_at_question - reading.wall > max_offset
+}
+
+pub spec fn count_against(readings: [Reading?], now: Now, max_offset: Int) -> Int {
+  readings.count(held => held is some(reading) and is_against(reading, now, max_offset))
+}
+
+pub spec fn count_for(readings: [Reading?], now: Now, max_offset: Int) -> Int {
+  readings.count(held => held is some(reading) and not is_against(reading, now, max_offset))
+}
+
 // Whether the clocks are more than `max_offset` apart, however the round trip was split between the
 // question and the answer.
 pub fn Reading.disagrees(self, now: Now, max_offset: Millis) -> Bool {
@@ -27,6 +43,8 @@ pub fn Reading.disagrees(self, now: Now, max_offset: Millis) -> Bool {
   claim every read_at in @asked_at..=@answered_at {
     if true_offset(self, read_at, now) > max_offset + (@answered_at - @asked_at) { result }
   }
+
+  claim result == is_against(self, now, max_offset)
 
   earliest = @wall + (now.uptime - @answered_at)
   latest = @wall + (now.uptime - @asked_at)
@@ -51,7 +69,21 @@ pub fn Evidence.record(edit self, neighbor: Size, reading: Reading) {
 }
 
 pub fn Evidence.against(self, now: Now, max_offset: Millis) -> Int {
+  claim result == count_against(@readings, now, max_offset)
+
   @readings.count(held => held is some(reading) and reading.disagrees(now, max_offset))
 }
 
 pub fn Evidence.unheard(self) -> Int { @readings.count(held => held is none) }
+
+// Each neighbor agrees, disagrees or is unheard.
+pub proof fn counts_add_up(readings: [Reading?], now: Now, max_offset: Int) {
+  claim readings.size
+    == count_for(readings, now, max_offset)
+      + count_against(readings, now, max_offset)
+      + readings.count(held => held is none)
+
+  if readings.size > 0 {
+    counts_add_up(readings[..readings.size - 1], now, max_offset)
+  }
+}

@@ -4,7 +4,7 @@
 // and passes the replies to `hear`. Probes carry no stamps, so an isolated node keeps exchanging
 // them, which is how it learns that it may rejoin. Events are stamped in the steps that HybridClock
 // gives.
-import ./evidence { Evidence, Now, Reading }
+import ./evidence { Evidence, Now, Reading, count_against, count_for, counts_add_up }
 import ./hybrid_clock { HybridClock }
 import ./refusal { Refusal }
 import ./settings { Settings }
@@ -99,15 +99,23 @@ pub fn Node.against(self, now: Now) -> Int { @evidence.against(now, @clock.setti
 
 pub spec fn is_outvoted(node: Node, now: Now) -> Bool {
   readings = node.evidence.readings
-  max_offset = node.clock.settings.max_offset
-  against = readings.count(held => held is some(reading) and reading.disagrees(now, max_offset))
+  against = count_against(readings, now, node.clock.settings.max_offset)
   against > readings.size - against
+}
+
+// Whether its startup wait is still running, and fewer than half its neighbors have agreed with it.
+pub spec fn is_waiting(node: Node, now: Now) -> Bool {
+  readings = node.evidence.readings
+  agreeing = count_for(readings, now, node.clock.settings.max_offset)
+  now.uptime < node.clock.settings.startup_wait and agreeing < readings.size - agreeing
 }
 
 pub fn Node.standing(self, now: Now) -> Standing {
   claim (result == :isolated) == is_outvoted(self, now)
   claim if result == :starting { now.uptime < @clock.settings.startup_wait }
+  claim (result == :starting) == (is_waiting(self, now) and not is_outvoted(self, now))
 
+  proof counts_add_up(@evidence.readings, now, @clock.settings.max_offset)
   against = @against(now)
   half = @evidence.readings.size / 2
   if against > half { return :isolated }
@@ -127,7 +135,7 @@ pub fn Node.confirm_saved(edit self, ceiling: Millis) { @clock.confirm_saved(cei
 
 // Stamps an event, or fails with a Refusal.
 pub fn Node.stamp(edit self, now: Now, received: Stamp?) -> Stamp {
-  claim if is_outvoted(old self, now) { fails }
+  claim if is_outvoted(old self, now) or is_waiting(old self, now) { fails }
   claim if fails { identical(self, old self) }
 
   match @standing(now) {

@@ -3,7 +3,9 @@
 // claims hold for any `now`, and so for any behavior of the clocks.
 import ../core/evidence { Now }
 import ../core/hybrid_clock { no_ceiling }
-import ../core/node { Answer, Node, Probe, has_heard_nobody, has_kept, is_news, is_outvoted }
+import ../core/node {
+  Answer, Node, Probe, has_heard_nobody, has_kept, is_news, is_outvoted, is_waiting,
+}
 import ../core/refusal { Refusal }
 import ../core/settings { Settings }
 import ../core/stamp { Millis, Stamp }
@@ -92,14 +94,13 @@ pub fn Machine.stamp(edit self, now: Now, received: Stamp?) -> Stamp {
 
   // What has to be refused is refused, and a refusal changes nothing, in memory or on disk.
   claim if is_too_far_ahead(received, now, @settings) { fails }
-  claim if old @node is some(was) and is_outvoted(was, now) { fails }
+  claim if old @node is some(was) and (is_outvoted(was, now) or is_waiting(was, now)) { fails }
+  claim if old @node is none { fails }
   claim if fails { identical(self, old self) }
 
   // Nothing else is refused, once the node has finished starting and while its disk works.
   claim if old @node is some(was) and not is_outvoted(was, now) and not @is_disk_broken {
-    if now.uptime >= @settings.startup_wait and not is_too_far_ahead(received, now, @settings) {
-      succeeds
-    }
+    if not is_waiting(was, now) and not is_too_far_ahead(received, now, @settings) { succeeds }
   }
 
   // Stamps and ceilings stay near the wall clock. The 1 is for a counter that was full.
