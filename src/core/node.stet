@@ -4,7 +4,11 @@
 // and passes the replies to `hear`. Probes carry no stamps, so an isolated node keeps exchanging
 // them, which is how it learns that it may rejoin. Events are stamped in the steps that HybridClock
 // gives.
-import ./evidence { Evidence, Now, Reading, count_against, count_for, counts_add_up }
+part isolation
+
+import ./evidence {
+  Evidence, Now, Reading, count_against, count_for, counts_add_up, is_against, true_offset,
+}
 import ./hybrid_clock { HybridClock }
 import ./refusal { Refusal }
 import ./settings { Settings }
