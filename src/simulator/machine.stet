@@ -8,16 +8,17 @@ import ../core/node {
 }
 import ../core/refusal { Refusal }
 import ../core/settings { Settings }
-import ../core/stamp { Millis, Stamp }
+import ../core/stamp { Millis, Stamp, max_counter }
 
 pub type Machine {
   pub readonly settings: Settings,
   pub readonly neighbors: Size,
-  boots: Int = 0,
+  boots: Size = 0,
   saved_ceiling: Millis = no_ceiling,
   pub is_disk_broken: Bool = false,
-  pub readonly node: Node? = none,                  // It's none while the machine is down.
-  issued: ProofOnly<List<Stamp>> = proof_only([]),  // Every stamp so far, from every boot.
+  pub readonly node: Node? = none,                           // It's none while the machine is down.
+  issued: ProofOnly<List<Stamp>> = proof_only([]),           // Every stamp so far, from every boot.
+  highest_wall: ProofOnly<Millis> = proof_only(no_ceiling),  // The most it has read while stamping.
 }
   // A machine's stamps strictly increase, and a crash doesn't excuse it from the earlier ones.
   claim every i in 1..@issued.size { @issued[i - 1] < @issued[i] }
@@ -38,23 +39,57 @@ pub type Machine {
 
   claim every method { @settings == old @settings and @neighbors == old @neighbors }
   claim every method except [boot] { @boots == old @boots }
+  claim every method except [crash, boot] { (@node is none) == (old @node is none) }
 
   // Only an answer or a restart changes the readings.
   claim every method except [hear, boot] {
     if @node is some(after) { old @node is some(was) and after.evidence == was.evidence }
   }
 
+  // Only a stamp moves the ceiling, and only a stamp or a restart moves the clock.
+  claim every method except [stamp] {
+    @saved_ceiling == old @saved_ceiling and @highest_wall == old @highest_wall
+  }
+
+  claim every method except [stamp, boot] {
+    if @node is some(after) { old @node is some(was) and after.clock == was.clock }
+  }
+
+  // So no run of messages and restarts can walk them away from the wall clock.
+  claim rank(@saved_ceiling, 0) <= furthest_rank(@highest_wall, @settings, @boots, @issued.size)
+  claim if @node is some(running) {
+    @boots > 0
+      and rank(running.clock.last.time, running.clock.last.counter)
+        <= furthest_rank(@highest_wall, @settings, @boots, @issued.size)
+  }
+
+// Numbers all possible stamps in order.
+spec fn rank(time: Int, counter: Int) -> Int { time * (max_counter + 1) + counter }
+
+// Past what the settings allow, each boot can add a millisecond, and each stamp a count.
+spec fn furthest_rank(highest_wall: Int, settings: Settings, boots: Int, stamps: Int) -> Int {
+  rank(highest_wall + max(settings.max_offset, settings.ceiling_lead) + boots, stamps)
+}
+
 // Returns a machine that's down, with an empty disk.
 pub fn Machine.new(settings: Settings, neighbors: Size) -> Machine {
+  claim result.settings == settings and result.neighbors == neighbors
+  claim result.node is none and result.saved_ceiling == no_ceiling and result.boots == 0
+
   Machine { settings, neighbors }
 }
 
-pub fn Machine.crash(edit self) { @node = none }
+pub fn Machine.crash(edit self) {
+  claim @node is none
+
+  @node = none
+}
 
 // Starts a node from what's on disk, in place of any that was running.
 pub fn Machine.boot(edit self) {
-  claim @boots > old @boots
+  claim @boots == old @boots + 1
   claim @node is some(running) and has_heard_nobody(running, @neighbors)
+  claim @node is some(running) and running.clock.last.time == @saved_ceiling
 
   @boots += 1
   @node = Node.start(@settings, @neighbors, @boots, @saved_ceiling)
@@ -103,12 +138,26 @@ pub fn Machine.stamp(edit self, now: Now, received: Stamp?) -> Stamp {
     if not is_waiting(was, now) and not is_too_far_ahead(received, now, @settings) { succeeds }
   }
 
+  // It's the earliest stamp that will do.
+  claim if succeeds and old @node is some(was) {
+    every other: Stamp {
+      if other.time >= now.wall
+          and other > was.clock.last
+          and (received is not some(sent) or other > sent) {
+        result <= other
+      }
+    }
+  }
+
   // Stamps and ceilings stay near the wall clock. The 1 is for a counter that was full.
   claim if succeeds and old @node is some(was) {
     now.wall <= result.time <= max(now.wall + @settings.max_offset, was.clock.last.time) + 1
   }
 
+  claim if succeeds { @highest_wall == max(old @highest_wall, now.wall) }
   claim if succeeds { @node is some(after) and after.clock.last == result }
+  claim @saved_ceiling >= old @saved_ceiling
+  claim if @is_disk_broken { @saved_ceiling == old @saved_ceiling }
   claim if succeeds and @saved_ceiling != old @saved_ceiling {
     @saved_ceiling <= max(result.time, now.wall + @settings.ceiling_lead)
   }
@@ -121,5 +170,6 @@ pub fn Machine.stamp(edit self, now: Now, received: Stamp?) -> Stamp {
 
   stamp = running.stamp(now, received)
   @issued = proof_only(@issued + [stamp])
+  @highest_wall = proof_only(max(@highest_wall, now.wall))
   stamp
 }
