@@ -1,6 +1,7 @@
 // Runs a scenario: it carries packets between the machines, applies the faults and keeps a history.
 import ../core/evidence { Now }
 import ../core/node { Answer, Probe, Standing, answer }
+import ../core/settings { Settings }
 import ../core/stamp { Millis, Stamp }
 import ./hardware_clock { HardwareClock }
 import ./history { Entry, Event, History, Incident, Kind, Message, Note }
@@ -25,6 +26,32 @@ type Cluster {
   messages: Int = 0,
   messages_in_flight: Int = 0,
   history: History = History {},
+  settings: ProofOnly<Settings>,
+}
+  // Every machine follows the scenario's settings, and has a place for each of the others.
+  claim every member in @members {
+    member.machine.settings == @settings and member.machine.neighbors == @members.size - 1
+  }
+
+  claim every method {
+    @settings == old @settings and @members.size == old @members.size
+  }
+
+  // The history has just the stamps that each machine has issued, in the order it issued them.
+  claim every node, member in @members {
+    stamps_of(@history.entries, node) == member.machine.issued
+  }
+  claim every entry in @history.entries { is_sound(entry, @settings) }
+
+spec fn stamps_of(entries: [Entry], node: Int) -> [Stamp] {
+  entries.filter(entry => entry.node == node).map(entry => entry.stamp)
+}
+
+// Whether a stamp has kept up with the wall clock, and any message was one that could be accepted.
+pub spec fn is_sound(entry: Entry, settings: Settings) -> Bool {
+  entry.stamp.time >= entry.wall
+    and (entry.event is not :receipt(_, sent, _)
+      or (sent < entry.stamp and sent.time - entry.wall <= settings.max_offset))
 }
 
 // A node numbers its neighbors from 0, leaving itself out.
@@ -32,8 +59,18 @@ fn neighbor_number(node: NodeId, peer: NodeId) -> Size {
   if peer > node { peer - 1 } else { peer }
 }
 
+// Each of the other nodes has a place among a node's readings, and no two share one.
+pub proof fn neighbors_have_their_own_places(size: Size, node: NodeId, a: NodeId, b: NodeId) {
+  require node < size and a < size and b < size and a != node and b != node
+
+  claim neighbor_number(node, a) < size - 1
+  claim (neighbor_number(node, a) == neighbor_number(node, b)) == (a == b)
+}
+
 // Returns a cluster whose nodes are up, and have just found that their clocks agree.
 fn Cluster.new(scenario: Scenario) -> Cluster {
+  claim result.settings == scenario.settings and result.members.size == scenario.names.size
+
   size = scenario.names.size
   var member = Member { machine: Machine(scenario.settings, size - 1) }
   member.machine.boot()
@@ -46,6 +83,7 @@ fn Cluster.new(scenario: Scenario) -> Cluster {
     network: Network.new<Packet>(size, scenario.delay),
     probe_every: scenario.probe_every,
     next_probes: scenario.probe_every,
+    settings: proof_only(scenario.settings),
   }
 }
 
@@ -180,6 +218,9 @@ fn Cluster.act(edit self, action: Action) {
 // Runs every step, and then goes on until the last message has arrived.
 pub fn run(scenario: Scenario) -> History {
   require not scenario.names.is_empty()
+
+  claim every entry in result.entries { is_sound(entry, scenario.settings) }
+  claim every i in 1..result.entries.size { result.entries[i - 1].stamp <= result.entries[i].stamp }
 
   var cluster = Cluster(scenario)
   for step in scenario.steps {

@@ -16,8 +16,9 @@ pub type Machine {
   boots: Size = 0,
   saved_ceiling: Millis = no_ceiling,
   pub is_disk_broken: Bool = false,
-  pub readonly node: Node? = none,                           // It's none while the machine is down.
-  issued: ProofOnly<List<Stamp>> = proof_only([]),           // Every stamp so far, from every boot.
+  pub readonly node: Node? = none,  // It's none while the machine is down.
+  // Every stamp so far, from every boot.
+  pub readonly issued: ProofOnly<List<Stamp>> = proof_only([]),
   highest_wall: ProofOnly<Millis> = proof_only(no_ceiling),  // The most it has read while stamping.
 }
   // A machine's stamps strictly increase, and a crash doesn't excuse it from the earlier ones.
@@ -75,6 +76,7 @@ spec fn furthest_rank(highest_wall: Int, settings: Settings, boots: Int, stamps:
 pub fn Machine.new(settings: Settings, neighbors: Size) -> Machine {
   claim result.settings == settings and result.neighbors == neighbors
   claim result.node is none and result.saved_ceiling == no_ceiling and result.boots == 0
+  claim result.issued.size == 0
 
   Machine { settings, neighbors }
 }
