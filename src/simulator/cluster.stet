@@ -43,6 +43,24 @@ type Cluster {
   }
   claim every entry in @history.entries { is_sound(entry, @settings) }
 
+  // Each message, on its way or received, carries the stamp that the history gives its sending.
+  claim every delivery in @network.in_flight.items() {
+    is_genuine(delivery.packet, @history.entries)
+  }
+  claim every entry in @history.entries { has_its_cause(entry.event, @history.entries) }
+
+spec fn was_sent(message: Message, sent: Stamp, entries: [Entry]) -> Bool {
+  any entry in entries { entry.event == :sending(message) and entry.stamp == sent }
+}
+
+spec fn is_genuine(packet: Packet, entries: [Entry]) -> Bool {
+  packet is not :message(message, sent, _) or was_sent(message, sent, entries)
+}
+
+pub spec fn has_its_cause(event: Event, entries: [Entry]) -> Bool {
+  event is not :receipt(message, sent, _) or was_sent(message, sent, entries)
+}
+
 spec fn stamps_of(entries: [Entry], node: Int) -> [Stamp] {
   entries.filter(entry => entry.node == node).map(entry => entry.stamp)
 }
@@ -105,6 +123,19 @@ fn Cluster.note_standing(edit self, node: NodeId) {
 
 // Asks a node to stamp an event, and records the stamp or the refusal.
 fn Cluster.stamp(edit self, node: NodeId, event: Event) -> Stamp? {
+  proved require has_its_cause(event, @history.entries)
+
+  claim if result is some(stamp) {
+    @history.entries
+      == old @history.entries + [Entry { time: @time, node, wall: @now(node).wall, stamp, event }]
+  } else {
+    @history.entries == old @history.entries
+      and @history.notes.last() is some(note)
+      and note.node == node
+      and note.incident is :refused(refused, _)
+      and refused == event
+  }
+
   @note_standing(node)
   now = @now(node)
   received: Stamp? = if event is :receipt(_, sent, _) { sent } else { none }
@@ -140,6 +171,8 @@ fn Cluster.probe_neighbors(edit self, node: NodeId) {
 }
 
 fn Cluster.deliver(edit self, delivery: Delivery<Packet>) {
+  proved require is_genuine(delivery.packet, @history.entries)
+
   node = delivery.to
   now = @now(node)
   match delivery.packet {
@@ -215,11 +248,20 @@ fn Cluster.act(edit self, action: Action) {
   }
 }
 
+fn in_stamp_order(take history: History) -> History {
+  claim is_permutation(result.entries, (old history).entries)
+    and result.notes == (old history).notes
+
+  history.entries.sort_by(entry => (entry.stamp, entry.node))
+  history
+}
+
 // Runs every step, and then goes on until the last message has arrived.
 pub fn run(scenario: Scenario) -> History {
   require not scenario.names.is_empty()
 
   claim every entry in result.entries { is_sound(entry, scenario.settings) }
+  claim every entry in result.entries { has_its_cause(entry.event, result.entries) }
   claim every i in 1..result.entries.size { result.entries[i - 1].stamp <= result.entries[i].stamp }
 
   var cluster = Cluster(scenario)
@@ -231,7 +273,5 @@ pub fn run(scenario: Scenario) -> History {
 
   while cluster.messages_in_flight > 0 { _ = cluster.advance(Int.max_value()) }
 
-  var history = take cluster.history
-  history.entries.sort_by(entry => (entry.stamp, entry.node))
-  history
+  in_stamp_order(take cluster.history)
 }

@@ -10,7 +10,7 @@ pub data Delivery<T> { time: Millis, sequence: Int, from: NodeId, to: NodeId, pa
 
 pub type Network<T> {
   links: List<List<Link>>,
-  in_flight: Heap<Delivery<T>> = Heap(),
+  pub readonly in_flight: Heap<Delivery<T>> = Heap(),
   packets_sent: Int = 0,
 }
 
