@@ -1,6 +1,6 @@
 // Runs a scenario: it carries packets between the machines, applies the faults and keeps a history.
 import ../core/evidence { Now }
-import ../core/node { Answer, Probe, Standing, answer }
+import ../core/node { Answer, Probe, Standing, answer, has_kept, is_news, is_outvoted, is_waiting }
 import ../core/settings { Settings }
 import ../core/stamp { Millis, Stamp }
 import ./hardware_clock { HardwareClock }
@@ -125,6 +125,10 @@ fn Cluster.note_standing(edit self, node: NodeId) {
 fn Cluster.stamp(edit self, node: NodeId, event: Event) -> Stamp? {
   proved require has_its_cause(event, @history.entries)
 
+  claim if old @members[node].machine.node is some(was) and result is not none {
+    not is_outvoted(was, @now(node)) and not is_waiting(was, @now(node))
+  }
+
   claim if result is some(stamp) {
     @history.entries
       == old @history.entries + [Entry { time: @time, node, wall: @now(node).wall, stamp, event }]
@@ -172,6 +176,17 @@ fn Cluster.probe_neighbors(edit self, node: NodeId) {
 
 fn Cluster.deliver(edit self, delivery: Delivery<Packet>) {
   proved require is_genuine(delivery.packet, @history.entries)
+
+  // A crashed node answers no probe, and an answer is kept in the place of the node that gave it.
+  spec receiver = old @members[delivery.to].machine.node
+  spec place = neighbor_number(delivery.to, delivery.from)
+  claim if delivery.packet is :probe(_) and receiver is none { identical(self, old self) }
+  claim if delivery.packet is :answer(heard)
+      and receiver is some(was)
+      and is_news(was, place, heard) {
+    @members[delivery.to].machine.node is some(after)
+      and has_kept(was, after, @now(delivery.to), place, heard)
+  }
 
   node = delivery.to
   now = @now(node)

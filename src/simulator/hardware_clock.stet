@@ -32,16 +32,29 @@ pub fn HardwareClock.now(self, time: Millis) -> Now {
 
 // Makes the wall clock jump, so that it's `offset` ahead of true time.
 pub fn HardwareClock.set_offset(edit self, time: Millis, offset: Millis) {
+  // Readings are tied to the uptime, so a jump shows only if the uptime doesn't jump too.
+  claim if (old self).now(time) returns was and @now(time) returns after {
+    after.wall == time + offset and after.uptime == was.uptime
+  }
+
   @wall_at_zero_ticks = time + offset - @ticks(time)
 }
 
 pub fn HardwareClock.set_drift(edit self, time: Millis, drift: Drift) {
+  claim if (old self).now(time) returns was and @now(time) returns after { after == was }
+
   @earlier_ticks = @ticks(time)
   @drifting_since = time
   @drift = drift
 }
 
-pub fn HardwareClock.reboot(edit self, time: Millis) { @ticks_at_boot = @ticks(time) }
+pub fn HardwareClock.reboot(edit self, time: Millis) {
+  claim if (old self).now(time) returns was and @now(time) returns after {
+    after.uptime == 0 and after.wall == was.wall
+  }
+
+  @ticks_at_boot = @ticks(time)
+}
 
 test "a jump moves the wall clock, a reboot the uptime, and drift both" {
   var clock = HardwareClock()
