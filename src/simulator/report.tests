@@ -1,0 +1,63 @@
+import ./cluster { run }
+import ./storms { storm }
+
+// Reads a time such as -1.250 back into milliseconds.
+fn read_time(word: Str) -> Millis? {
+  (whole, some(fraction)) = word.cut('.') else return none
+  if fraction.size != 3 { return none }
+  "{whole}{fraction}".to_int()
+}
+
+fn read_stamp(word: Str) -> Stamp? {
+  (time, some(counter)) = word.cut('#') else return none
+  Stamp { time: try read_time(time), counter: try u16.of(try counter.to_int()) }
+}
+
+// Whether these words begin with the event, and name its message, its peer and any stamp on it.
+fn tells_of(words: [Str], event: Event, names: [Text]) -> Bool {
+  text = words.join(" ")
+  match event {
+    :local => text.starts_with("local event")
+    :sending(message) =>
+      text.starts_with("send m{message.number} ") and text.contains(" to {names[message.to]}")
+    :receipt(message, sent, _) => {
+      (_, some(rest)) = text.cut_text(" from {names[message.from]}, stamped ") else return false
+      text.starts_with("receive m{message.number} ") and read_stamp(rest.cut(':').0) == sent
+    }
+  }
+}
+
+test "each stamp, refusal and loss of any storm is printed, in order" (seed: u32) {
+  scenario = storm(seed, :everywhere)
+  (history, names) = (run(scenario), scenario.names)
+  text = render(history, names)
+  lines = text.lines()
+  expect lines.size == history.entries.size + history.notes.size + 7
+
+  for index, entry in history.entries {
+    words = lines[2 + index].words().list()
+    expect read_stamp(words[0]) == entry.stamp and words[1] == names[entry.node]
+    expect read_time(words[2]) == entry.wall and read_time(words[3]) == entry.time
+    expect tells_of(words[4..], entry.event, names)
+  }
+
+  var refused = 0, lost = 0
+  for index, note in history.notes {
+    words = lines[history.entries.size + 5 + index].words().list()
+    expect read_time(words[0]) == note.time and words[1] == names[note.node]
+    match note.incident {
+      :refused(event, _) => {
+        expect words[2] == "REFUSED" and tells_of(words[3..], event, names)
+        refused += 1
+      }
+      :lost(message) => {
+        expect words[2] == "LOST" and words[3] == "m{message.number}"
+        lost += 1
+      }
+      :fault(_) | :became(_, _) => expect words[2] != "REFUSED" and words[2] != "LOST"
+    }
+  }
+
+  summary = "{history.entries.size} stamped, {refused} refused, {lost} lost."
+  expect lines[lines.size - 1].starts_with(summary)
+}
