@@ -1,7 +1,7 @@
 import ./model { expected_history }
 import ./parse { parse }
 import ./scenario { Action, Scenario, Step }
-import ./storms { minority_size, storm }
+import ./storms { minority_size, storm, storm_on }
 
 // Runs steps, with `;` between them, on the nodes a, b and c.
 fn run_steps(steps: Str) -> History { run(parse("nodes a b c\n" + steps.replace(";", "\n"))) }
@@ -274,9 +274,10 @@ test "once any storm is mended all rejoin, and new runaways alone are stopped" (
 }
 
 test "the storms reach every refusal" {
+  setup = each(storms.Setup.all)
   var seen = Set<Text>()
   for seed in 0..10 {
-    for note in run(storm(u32(seed), :in_a_minority)).notes {
+    for note in run(storm_on(setup, u32(seed), :in_a_minority)).notes {
       if note.incident is :refused(_, refusal) { seen.add("{refusal}".cut('(').0) }
     }
   }

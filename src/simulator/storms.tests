@@ -61,11 +61,17 @@ fn link_action(edit rng: random.Rng, scenario: Scenario, node: Size) -> Action {
   }
 }
 
-// A test that calls this runs twice: on five nodes with the default settings, and on a cluster
-// whose size and settings come from the seed.
+// Five nodes with the default settings, or a cluster whose size and settings come from the seed.
+pub type Setup = usual | varied
+
+// A test that calls this runs once with each setup.
 pub fn storm(seed: u32, bad_clocks: BadClocks) -> Scenario {
+  storm_on(each(Setup.all), seed, bad_clocks)
+}
+
+pub fn storm_on(setup: Setup, seed: u32, bad_clocks: BadClocks) -> Scenario {
   var rng = random.new(seed), time = 0
-  var scenario = if each(true, false) {
+  var scenario = if setup == :usual {
     Scenario { names: node_names(5) }
   } else {
     random_cluster(edit rng)
