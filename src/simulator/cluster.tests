@@ -66,6 +66,16 @@ test "a node that restarts alone stamps after its wait, and others refuse a bad 
     == "2@0 starting, 2@2000 trusted, 0@2505 refused too_far_ahead(3599995)"
 }
 
+test "a clock that drifts and is mended while it's cut off is stopped until it hears again" {
+  steps = "0s cut c; 0s drift c +100%; 5s drift c 0%; 5s clock c 0s; 7s heal c; 9s wait"
+  expect troubles(steps) == "2@5000 isolated, 2@8010 trusted"
+}
+
+test "a stopped clock's startup wait ends only when its neighbors answer" {
+  steps = "0s cut c; 0s drift c -100%; 0s restart c; 1m local c; 1m heal c; 62s wait"
+  expect troubles(steps) == "2@0 starting, 2@60000 refused starting, 2@61010 isolated"
+}
+
 test "when every clock is moved alike, all rejoin at the next probes" {
   expect troubles("0s clock a +1h; 0s clock b +1h; 0s clock c +1h; 2s local a")
     == "0@0 isolated, 1@0 isolated, 2@0 isolated, 0@1010 trusted, 1@1010 trusted, 2@1010 trusted"
