@@ -3,12 +3,15 @@
 ## Open questions
 SPEC.md leaves these open. Each has the answer that the program follows today.
 
+- **Is a mended clock good at once?** Not if it had drifted. To the node, being set right looks like
+  a jump, so it can be isolated until its neighbors answer again, which a cut or a slow link delays.
+  That's an exception to rule 5, made because trusting such a jump would break rule 4.
 - **Who are "most"?** More than half of all a node's neighbors, which are all the other nodes. A tie
   isn't most, and a neighbor that was never heard doesn't count against it. So when two nodes, or
   two equal halves, disagree, all of them stop: nothing tells them which side is right.
-- **Does evidence grow old?** No. A neighbor's last answer stands until its next one, or until the
-  node restarts, so that a runaway node isn't freed by losing its network. The price is that a
-  good node stays stopped if most of its neighbors had bad clocks when they went silent.
+- **Does evidence grow old?** No. A neighbor's answer stands until it answers a later probe, or
+  until the node restarts, so that a runaway node isn't freed by losing its network. The price is
+  that a good node stays stopped if most of its neighbors had bad clocks when they went silent.
 - **May a node stamp before it has any evidence?** Only after a short wait. One stamp from a clock
   that's a day fast would keep all of that node's later stamps a day ahead. But if its neighbors
   stay silent it does go on, since the spec stops a node only when they disagree.
@@ -45,4 +48,6 @@ SPEC.md leaves these open. Each has the answer that the program follows today.
 - A cut loses what's sent while it lasts, and not what's already on its way. A message that reaches
   a crashed node is listed as refused.
 - Messages are numbered as they're attempted, so a refused send uses up a number.
+- A crashed node neither sends probes nor answers them.
+- A node times its startup wait by its own clock. If that has stopped, it waits until it's answered.
 - The end of a startup wait is listed when it's next noticed, at the node's next event or probe.

@@ -67,28 +67,58 @@ Every probe is simulated, so a day on a dozen nodes takes about 2 s even with no
 raise `probe-every`. The history is held in memory: a million requests take about 6 s and 2 GB.
 
 ## What's proved, and what's tested
-These are proved of a simulated machine and the node on it, for any clock readings, messages,
+**Proved of a simulated machine and the node on it,** for any settings, clock readings, messages,
 restarts and disk failures:
 
 - An accepted message's receipt is stamped later than the stamp that the message carries.
 - A node's stamps strictly increase, across restarts and backward jumps.
 - A stamp more than `max-offset` past the receiver's wall clock is refused. No refusal changes the
   node's clock or its disk.
-- A node issues no stamp while most of its neighbors disagree with it, by the readings it holds.
-- A reading never counts against a clock within `max-offset` of the neighbor's, however slow the
-  network, and always does if the difference is more than that plus the round trip. This supposes
-  that the neighbor's clock has kept pace with the node's uptime since it was read.
-- Nothing else is refused by a node that's up, is past its startup wait and has a working disk.
-- A stamp is never behind the wall clock. It's at most 1 ms past the latest of: the wall clock plus
-  `max-offset`, the node's previous stamp, and the ceiling that it restarted from.
+- A node issues no stamp while most of its neighbors disagree with it, by the readings it holds. Nor
+  does it during its startup wait, until at least half of them agree with it.
+- Nothing else is refused by a node that's up and has a working disk.
+- A node has one place for each neighbor's reading, and a restart empties them all. An answer is kept
+  in its own neighbor's place, unless it's to a probe from an earlier boot or that neighbor has
+  answered a later probe. Then it's ignored. Nothing else changes the readings.
+- A stamp is the earliest that will do, and never behind the wall clock. It's at most 1 ms past the
+  latest of: the wall clock plus `max-offset`, the node's previous stamp, and the ceiling that it
+  restarted from. Only issuing a stamp moves the ceiling.
+- Over a machine's whole life, its stamps and its ceiling lead the highest wall clock reading that it
+  has stamped at by no more than the greater of `max-offset` and `ceiling-lead`, plus 1 ms for each
+  boot and for each 65,536 stamps.
 
-The rest is only tested, by examples and by generated storms of faults: gathering the readings, the
-startup wait, that a minority of bad clocks can't isolate the others or drag their stamps away, that
-the network delivers each stamp as it was sent, that the history is complete and in order, and
-reading and printing. Arithmetic overflow is checked at run time. A simulated disk write either
-happens whole or fails, and nodes don't lie about their clocks.
+**Proved of the readings,** supposing that each neighbor's clock has kept pace with the node's uptime
+since it was read:
+
+- A node is never isolated while the clocks that are more than `max-offset` from its own are a
+  minority of the cluster, however slow the network.
+- It's always isolated if it holds readings from most of its neighbors, and each of those clocks is
+  further from its own than `max-offset` plus the round trip.
+
+**Proved of a run of any scenario,** up to the history that's handed over for printing:
+
+- Every machine follows the scenario's `max-offset`, `ceiling-lead` and `startup-wait`.
+- Each stamp that a machine issues is recorded once, and no other is. Sorting loses none, and the
+  history is in stamp order.
+- Each receipt in the history has its message's sending there too, with an earlier stamp.
+- A crashed node answers no probe. An answer that's delivered goes to the place of the node that
+  gave it, and no two nodes share a place.
+
+**Only tested:** that probes go out on time and are answered from the neighbor's own clock, and so
+that a runaway is noticed at all; how clocks drift; when packets arrive; which reason a refusal
+gives; that every refusal and loss is listed, and no message vanishes; and reading and printing.
+
+Besides examples, the tests run generated storms of faults, on 1 to 12 nodes with varied settings.
+A storm's whole history has to equal a plain model's, and its printed lines are read back. Judged by
+true time, runaways that can reach a good majority have to be stopped, a bad minority mustn't
+isolate the others or drag their stamps away, and every node has to rejoin once all is mended.
+
+**Checked at run time:** arithmetic overflow and indexes. The proofs are about calls that return, and
+don't show that a run ends. A simulated disk write either happens whole or fails, and nodes don't lie
+about their clocks.
 
 ## The code
 src/core/ has the rules that a node follows, and does no input or output: start at node.stet.
-src/simulator/ has the machines, the network and the scenarios, and its machine.stet has the claims
-that span restarts. NOTES.md lists the decisions made where SPEC.md is silent.
+src/simulator/ has the machines, the network and the scenarios. Its machine.stet has the claims that
+span restarts, cluster.stet those about a run, and model.tests the plain model. NOTES.md lists the
+decisions made where SPEC.md is silent.
