@@ -77,18 +77,18 @@ restarts and disk failures:
 - A node issues no stamp while most of its neighbors disagree with it, by the readings it holds. Nor
   does it during its startup wait, until at least half of them agree with it.
 - Nothing else is refused by a node that's up and has a working disk.
-- A node has one place for each neighbor's reading, and a restart empties them all. An answer is kept
-  in its own neighbor's place, unless it's to a probe from an earlier boot or that neighbor has
+- A node has one place for each neighbor's reading, and a restart empties them all. An answer is
+  kept in its own neighbor's place, unless it's to a probe from an earlier boot or that neighbor has
   answered a later probe. Then it's ignored. Nothing else changes the readings.
 - A stamp is the earliest that will do, and never behind the wall clock. It's at most 1 ms past the
   latest of: the wall clock plus `max-offset`, the node's previous stamp, and the ceiling that it
   restarted from. Only issuing a stamp moves the ceiling.
-- Over a machine's whole life, its stamps and its ceiling lead the highest wall clock reading that it
-  has stamped at by no more than the greater of `max-offset` and `ceiling-lead`, plus 1 ms for each
-  boot and for each 65,536 stamps.
+- Over a machine's whole life, its stamps and its ceiling lead the highest wall clock reading that
+  it has stamped at by no more than the greater of `max-offset` and `ceiling-lead`, plus 1 ms for
+  each boot and for each 65,536 stamps.
 
-**Proved of the readings,** supposing that each neighbor's clock has kept pace with the node's uptime
-since it was read:
+**Proved of the readings,** supposing that each neighbor's clock has kept pace with the node's
+uptime since it was read:
 
 - A node is never isolated while the clocks that are more than `max-offset` from its own are a
   minority of the cluster, however slow the network.
@@ -106,16 +106,17 @@ since it was read:
 
 **Only tested:** that probes go out on time and are answered from the neighbor's own clock, and so
 that a runaway is noticed at all; how clocks drift; when packets arrive; which reason a refusal
-gives; that every refusal and loss is listed, and no message vanishes; and reading and printing.
+gives; that the history that's handed over is whole, with every refusal and loss, so that no message
+vanishes; and reading and printing.
 
-Besides examples, the tests run generated storms of faults, on 1 to 12 nodes with varied settings.
-A storm's whole history has to equal a plain model's, and its printed lines are read back. Judged by
+Besides examples, the tests run generated storms of faults, on 1 to 12 nodes with varied settings. A
+storm's whole history has to equal a plain model's, and its printed lines are read back. Judged by
 true time, runaways that can reach a good majority have to be stopped, a bad minority mustn't
 isolate the others or drag their stamps away, and every node has to rejoin once all is mended.
 
-**Checked at run time:** arithmetic overflow and indexes. The proofs are about calls that return, and
-don't show that a run ends. A simulated disk write either happens whole or fails, and nodes don't lie
-about their clocks.
+**Checked at run time:** arithmetic overflow and indexes. The proofs are about calls that return,
+and don't show that a run ends. A simulated disk write either happens whole or fails, and nodes
+don't lie about their clocks.
 
 ## The code
 src/core/ has the rules that a node follows, and does no input or output: start at node.stet.

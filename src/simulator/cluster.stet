@@ -41,7 +41,10 @@ type Cluster {
   claim every node, member in @members {
     stamps_of(@history.entries, node) == member.machine.issued
   }
-  claim every entry in @history.entries { is_sound(entry, @settings) }
+
+  claim every entry in @history.entries {
+    entry.node < @members.size and is_sound(entry, @settings)
+  }
 
   // Each message, on its way or received, carries the stamp that the history gives its sending.
   claim every delivery in @network.in_flight.items() {
