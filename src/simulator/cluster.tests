@@ -121,6 +121,17 @@ test "a clock that begins to drift after a quiet hour is isolated by the next pr
     == "2@3601010 isolated, 2@3602000 refused isolated"
 }
 
+test "a clock whose drift wanders around zero keeps true time, and isn't isolated" {
+  var steps = ""
+  for second in 0..1200 {
+    steps.add("{second}s drift a {if second % 2 == 0 { "+" } else { "-" }}0.001%; ")
+  }
+
+  steps.add("20m local a")
+  expect troubles(steps) == ""
+  expect stamps(steps) == "0:1200000#0"
+}
+
 test "a crashed node's clock counts neither for a neighbor nor against it" {
   expect troubles("0s crash a; 0s crash b; 0s restart c; 3s wait") == "2@0 starting, 2@2000 trusted"
   expect troubles("0s crash a; 0s crash b; 0s clock a +1h; 0s clock b +1h; 3s local c") == ""
