@@ -43,6 +43,13 @@ pub fn HardwareClock.set_offset(edit self, time: Millis, offset: Millis) {
 pub fn HardwareClock.set_drift(edit self, time: Millis, drift: Drift) {
   claim if (old self).now(time) returns was and @now(time) returns after { after == was }
 
+  // Each later reading moves by what the change of rate accounts for, to within less than a tick.
+  claim every later: Millis {
+    if later >= time and (old self).now(later) returns was and @now(later) returns after {
+      ((after.wall - was.wall) * million - (later - time) * (drift - old @drift)).abs() < million
+    }
+  }
+
   @earlier_ticks = @ticks(time)
   @drifting_since = time
   @drift = drift
@@ -68,4 +75,17 @@ test "a jump moves the wall clock, a reboot the uptime, and drift both" {
   expect clock.now(9000) == Now { wall: -500, uptime: 2500 }
   clock.set_offset(9000, 0)
   expect clock.now(9000) == Now { wall: 9000, uptime: 2500 }
+}
+
+test "a clock shows the sum of what each millisecond has added" (stretches: List<(Drift, u8)>) {
+  var clock = HardwareClock(), time = 0, millionths = 0
+  for (drift, length) in stretches {
+    clock.set_drift(time, drift)
+    for _ in 0..length {
+      time += 1
+      millionths += million + drift
+    }
+
+    expect clock.now(time) == Now { wall: millionths / million, uptime: millionths / million }
+  }
 }

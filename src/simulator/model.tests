@@ -46,14 +46,14 @@ fn World.peers(self, node: Size) -> List<Size> {
 }
 
 fn World.ticks(self, node: Size, time: Millis) -> Millis {
-  var ticks = 0, until = time
+  var millionths = 0, until = time
   for (since, drift) in reverse @servers[node].drifts {
     if since >= until { continue }
-    ticks += (until - since) * (1_000_000 + drift) / 1_000_000
+    millionths += (until - since) * (1_000_000 + drift)
     until = since
   }
 
-  ticks
+  millionths / 1_000_000
 }
 
 fn World.wall(self, node: Size) -> Millis { @ticks(node, @time) + @servers[node].jumped_by }
