@@ -13,7 +13,7 @@ pub type Percent = Decimal(4)  // A drift as people write it. Its unit is one pa
 pub type HardwareClock {
   drift: Drift = 0,
   drifting_since: Millis = 0,
-  earlier_ticks: Millis = 0,  // What the oscillator had counted when its drift last changed.
+  earlier_nanos: i128 = 0,  // What the oscillator had counted when its drift last changed.
   wall_at_zero_ticks: Millis = 0,
   ticks_at_boot: Millis = 0,
 }
@@ -21,9 +21,12 @@ pub type HardwareClock {
 // Returns a clock that keeps true time.
 pub fn HardwareClock.new() -> HardwareClock { HardwareClock {} }
 
-fn HardwareClock.ticks(self, time: Millis) -> Millis {
-  @earlier_ticks + Int(i128(time - @drifting_since) * (million + @drift) / million)
+// This is exact, since a millionth of a millisecond is a nanosecond. Only a reading is rounded.
+fn HardwareClock.nanos(self, time: Millis) -> i128 {
+  @earlier_nanos + i128(time - @drifting_since) * (million + @drift)
 }
+
+fn HardwareClock.ticks(self, time: Millis) -> Millis { Int(@nanos(time).floor_div(million)) }
 
 pub fn HardwareClock.now(self, time: Millis) -> Now {
   ticks = @ticks(time)
@@ -50,7 +53,7 @@ pub fn HardwareClock.set_drift(edit self, time: Millis, drift: Drift) {
     }
   }
 
-  @earlier_ticks = @ticks(time)
+  @earlier_nanos = @nanos(time)
   @drifting_since = time
   @drift = drift
 }
