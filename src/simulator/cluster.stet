@@ -1,6 +1,8 @@
 // Runs a scenario: it carries packets between the machines, applies the faults and keeps a history.
 import ../core/evidence { Now }
-import ../core/node { Answer, Probe, Standing, answer, has_kept, is_news, is_outvoted, is_waiting }
+import ../core/node {
+  Answer, Probe, Standing, answer, has_heard_nobody, has_kept, is_news, is_outvoted, is_waiting,
+}
 import ../core/settings { Settings }
 import ../core/stamp { Millis, Stamp }
 import ./hardware_clock { HardwareClock }
@@ -257,6 +259,15 @@ fn Cluster.inject(edit self, node: NodeId, fault: Fault) {
 }
 
 fn Cluster.act(edit self, action: Action) {
+  claim if action is :fault(node, :crash) { @members[node].machine.node is none }
+
+  // A restart begins the startup wait afresh, even on a node that was up.
+  claim if action is :fault(node, :restart) {
+    @now(node).uptime == 0
+      and @members[node].machine.node is some(running)
+      and has_heard_nobody(running, @members.size - 1)
+  }
+
   match action {
     :local(node) => _ = @stamp(node, :local)
     :send(from, to) => @send(:plain, from, to)
