@@ -193,6 +193,18 @@ fn Cluster.deliver(edit self, delivery: Delivery<Packet>) {
       and has_kept(was, after, @now(delivery.to), place, heard)
   }
 
+  // All that a probe can cause is an answer to its sender, from the receiver's own wall clock.
+  claim if delivery.packet is :probe(asked) {
+    every sent in @network.in_flight.items() {
+      (old @network).in_flight.items().has(sent)
+        or (sent.from == delivery.to
+          and sent.to == delivery.from
+          and sent.packet is :answer(given)
+          and given.probe == asked
+          and given.wall == @now(delivery.to).wall)
+    }
+  }
+
   node = delivery.to
   now = @now(node)
   match delivery.packet {
