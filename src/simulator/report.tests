@@ -61,3 +61,35 @@ test "each stamp, refusal and loss of any storm is printed, in order" (seed: u32
   summary = "{history.entries.size} stamped, {refused} refused, {lost} lost."
   expect lines[lines.size - 1].starts_with(summary)
 }
+
+test "the summary counts the receipts whose wall clock is before their sending's" (seed: u32) {
+  scenario = storm(seed, :everywhere)
+  history = run(scenario)
+  var wall_at_sending = Map<Int, Millis>(), backward = 0
+  for entry in history.entries {
+    match entry.event {
+      :local => {}
+      :sending(message) => wall_at_sending[message.number] = entry.wall
+      :receipt(message, _, _) => {
+        sent_at = wall_at_sending.get(message.number) else panic("a sending comes first")
+        if entry.wall < sent_at { backward += 1 }
+      }
+    }
+  }
+
+  expect summary(history).contains(" would show {backward} message")
+}
+
+fn fault_line(fault: Fault) -> Text { fault_text(fault, ["a", "b", "c"]) }
+
+test fault_line {
+  :set_clock(-1)         => "clock set to true time -0.001s"
+  :set_clock(1500)       => "clock set to true time +1.500s"
+  :set_drift(-1_000_000) => "drift set to -100%"
+  :set_drift(-1)         => "drift set to -0.0001%"
+  :set_drift(0)          => "drift set to +0%"
+  :set_drift(5000)       => "drift set to +0.5%"
+  :cut(1)                => "link with b cut"
+  :heal(none)            => "all links healed"
+  :set_delay(2, 61_005)  => "delay to c set to 61.005s"
+}
