@@ -3,6 +3,12 @@
 ## Open questions
 SPEC.md leaves these open. Each has the answer that the program follows today.
 
+- **Should a restart free a runaway?** It can. The node forgets its readings, and once its startup
+  wait is over it stamps unless most of its neighbors have objected again. A cut, one crashed
+  neighbor of two, or a slow link prevents that. So does a racing clock, which shortens the wait that
+  it times. One stamp from a clock that's a day fast then keeps that node's stamps ahead, and its
+  messages refused, for a day. It goes on because the spec stops a node only when most disagree.
+  Waiting until half agree would be safer, but a node that restarts alone could then never stamp.
 - **Is a mended clock good at once?** Not if it had drifted. To the node, being set right looks like
   a jump, so it can be isolated until its neighbors answer again, which a cut or a slow link delays.
   That's an exception to rule 5, made because trusting such a jump would break rule 4.
@@ -11,12 +17,18 @@ SPEC.md leaves these open. Each has the answer that the program follows today.
   two equal halves, disagree, all of them stop: nothing tells them which side is right.
 - **Does evidence grow old?** No. A neighbor's answer stands until it answers a later probe, or
   until the node restarts, so that a runaway node isn't freed by losing its network. The price is
-  that a good node stays stopped if most of its neighbors had bad clocks when they went silent.
-- **May a node stamp before it has any evidence?** Only after a short wait. One stamp from a clock
-  that's a day fast would keep all of that node's later stamps a day ahead. But if its neighbors
-  stay silent it does go on, since the spec stops a node only when they disagree.
+  that a good node is stopped if most of its neighbors had bad clocks when it last heard each, even
+  if only one was bad at a time. That's an exception to rule 5, and lasts until it hears again.
+- **Should a slow link free a runaway?** It does, if the round trip is long enough to explain the
+  difference, since a vague new answer replaces an exact old one. Keeping the old one would leave a
+  good node stopped after its neighbors' clocks were mended, for as long as the link was slow.
+- **May `ceiling-lead` be more than `max-offset`?** Yes, and it is by default if `max-offset` is set
+  below 100ms. A restarted node's messages can then be refused for up to the difference, though
+  every clock is true. The lead could be capped at `max-offset`, or such settings refused.
 - **How far in the future is too far?** More than `max-offset` past the receiver's wall clock. It
   isn't measured from the receiver's last stamp, or a chain of messages could walk it ever further.
+  So if every clock is set back an hour, messages are refused for an hour, even those with stamps
+  that the receiver has already passed. Accepting just those would keep such a cluster talking.
 - **Where does a refusal go in an ordered history?** It has no stamp, so refusals follow the stamped
   events in a list of their own, in the order in which they happened.
 
@@ -24,8 +36,10 @@ SPEC.md leaves these open. Each has the answer that the program follows today.
 1. An accepted message's receipt is stamped later than its sending.
 2. A node's stamps strictly increase, across restarts and backward clock jumps.
 3. A stamp too far in the future is refused, and moves neither the receiver's clock nor its ceiling.
-4. A node issues no stamp while most of its neighbors disagree with its clock.
-5. A good clock is never isolated by a slow network, or by a minority of bad clocks.
+4. A node issues no stamp while most of its neighbors disagree with its clock, by their latest
+   answers since it started.
+5. A good clock is never isolated by a slow network, or by a minority of bad clocks, apart from the
+   two exceptions above.
 6. Stamps stay near wall time: never behind the node's wall clock, and never pushed more than
    `max-offset` (and one millisecond, if a counter is full) ahead of it by a message.
 7. The history shows every stamp, in order, and every refusal. No message vanishes without a line.
@@ -49,5 +63,8 @@ SPEC.md leaves these open. Each has the answer that the program follows today.
   a crashed node is listed as refused.
 - Messages are numbered as they're attempted, so a refused send uses up a number.
 - A crashed node neither sends probes nor answers them.
+- Rounds of probes go by true time, so even a node whose clock has stopped sends them.
+- A clock's reading is rounded down to the millisecond, but a change of drift loses no fraction.
+- If a setting is given twice, the last one holds for the whole run.
 - A node times its startup wait by its own clock. If that has stopped, it waits until it's answered.
 - The end of a startup wait is listed when it's next noticed, at the node's next event or probe.

@@ -76,6 +76,40 @@ test "a stopped clock's startup wait ends only when its neighbors answer" {
   expect troubles(steps) == "2@0 starting, 2@60000 refused starting, 2@61010 isolated"
 }
 
+// The next six tests show today's answers to open questions in NOTES.md, and change with them.
+
+test "clocks that go bad in turn isolate a good one until it hears that the first was mended" {
+  steps = "0s delay c a 300ms; 900ms clock c +1h; 1100ms clock c 0s; 1900ms clock b -1h; 3s wait"
+  expect troubles(steps)
+    == "2@900 isolated, 2@1100 trusted, 1@1900 isolated, 0@2010 isolated, 0@2305 trusted"
+}
+
+test "a runaway that restarts stamps after its wait if only half its neighbors can object" {
+  expect stamps("0s clock c +1h; 1s crash a; 1s restart c; 2999ms local c; 3s local c")
+    == "2:3603000#0"
+}
+
+test "a racing clock can finish its startup wait before the answers are back" {
+  steps = "set delay 60ms; 0s drift c +10000%; 1s restart c; 1020ms local c; 2s wait"
+  expect troubles(steps) == "2@1000 starting, 2@1020 trusted, 2@1120 isolated"
+  expect stamps(steps) == "2:103020#0"
+}
+
+test "a runaway is freed by round trips that are long enough to explain it" {
+  expect troubles("0s clock c +2s; 1500ms delay c a 3s; 6s wait") == "2@0 isolated, 2@5005 trusted"
+}
+
+test "a ceiling-lead above max-offset gets a good node's messages refused just after a restart" {
+  steps = "set max-offset 50ms; 1s local a; 1s restart a; 1045ms send a b; 1046ms send a c"
+  expect troubles(steps) == "0@1000 starting, 0@1010 trusted, 1@1050 refused too_far_ahead(51)"
+}
+
+test "when every clock is set back alike, a stamp that the receiver has passed is still refused" {
+  steps = "1m request a b; 61s local b; 61s clock a -1m; 61s clock b -1m; 61s clock c -1m; "
+    + "65s send a b"
+  expect troubles(steps).ends_with(", 1@65005 refused too_far_ahead(55005)")
+}
+
 test "when every clock is moved alike, all rejoin at the next probes" {
   expect troubles("0s clock a +1h; 0s clock b +1h; 0s clock c +1h; 2s local a")
     == "0@0 isolated, 1@0 isolated, 2@0 isolated, 0@1010 trusted, 1@1010 trusted, 2@1010 trusted"
