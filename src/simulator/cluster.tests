@@ -171,6 +171,18 @@ test "a crashed node's clock counts neither for a neighbor nor against it" {
   expect troubles("0s crash a; 0s crash b; 0s clock a +1h; 0s clock b +1h; 3s local c") == ""
 }
 
+test "the longest times and the fastest clocks don't overflow" {
+  age = "36500y"
+  settings = ["probe-every", "max-offset", "ceiling-lead", "delay"].map(name => "set {name} {age}")
+  drifts = ["a", "b", "c"].map(name => "0s drift {name} +10000%")
+  steps = "{settings.join(";")}; {drifts.join(";")}; {age} clock c -{age}; {age} request a b"
+
+  // The request, its arrival and the reply's are an age apart, on clocks that run 101 times as
+  // fast.
+  gain = 101 * 36_500 * 365 * 86_400_000
+  expect stamps(steps) == "0:{gain}#0 1:{2 * gain}#0 1:{2 * gain}#1 0:{3 * gain}#0"
+}
+
 test "in any storm, the history is the plain model's" (seed: u32, bad_clocks: storms.BadClocks) {
   scenario = storm(seed, bad_clocks)
   expect run(scenario) == expected_history(scenario)
