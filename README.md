@@ -33,7 +33,7 @@ Build it with `stet build`, which writes tmp/main. It reads the file that you na
 WALL is what the node's clock showed, and TRUE is the simulation's time, which no node can see.
 `tmp/main examples/runaway.txt` shows a clock that runs away, and examples/faults.txt has the other
 faults. The exit code is 0 for any run, refusals or not, 1 for a mistake in the scenario, 2 for a
-bad command line or unreadable input, and 3 if output was lost.
+bad command line or unreadable input, 3 if output was lost, and 141 if a pipe's reader went away.
 
 ## Scenarios
 `nodes a b c` names the nodes, before any step that uses them, and `#` begins a comment. A step is a
@@ -59,12 +59,15 @@ A line such as `set max-offset 250ms` changes a setting for the whole run.
 |-|-|-|
 | `max-offset` | 500ms | How far clocks may differ, and how far in the future a message's stamp may be |
 | `ceiling-lead` | 100ms | How far past the wall clock a new ceiling is put |
-| `startup-wait` | 2s | The longest that a restarted node waits to hear that half its neighbors agree |
+| `startup-wait` | 2s | The longest that a restarted node waits, by its own clock, to hear that half its neighbors agree |
 | `probe-every` | 1s | How often each node probes all the others |
 | `delay` | 5ms | Each link's delay at the start |
 
-Every probe is simulated, so a day on a dozen nodes takes about 2 s even with no traffic. For years,
-raise `probe-every`. The history is held in memory: a million requests take about 6 s and 2 GB.
+Every probe is simulated, so a day on a dozen nodes takes about 2 s even with no traffic. A run
+also lasts through its messages' delays, and holds the probes that are on their way. For months or
+years of either, raise `probe-every`. A round of probes grows with the cube of the number of nodes,
+and takes a few seconds for 1,000. The history is held in memory: a million requests take about 6 s
+and 2 GB.
 
 ## What's proved, and what's tested
 **Proved of a simulated machine and the node on it,** for any settings, clock readings, messages,
@@ -97,17 +100,19 @@ uptime since it was read:
 
 **Proved of a run of any scenario,** up to the history that's handed over for printing:
 
-- Every machine follows the scenario's `max-offset`, `ceiling-lead` and `startup-wait`.
+- Every machine follows the scenario's `max-offset`, `ceiling-lead` and `startup-wait`. A crash
+  stops its node, and a restart starts one with no readings and no uptime.
 - Each stamp that a machine issues is recorded once, and no other is. Sorting loses none, and the
   history is in stamp order.
 - Each receipt in the history has its message's sending there too, with an earlier stamp.
-- A crashed node answers no probe. An answer that's delivered goes to the place of the node that
-  gave it, and no two nodes share a place.
+- A crashed node answers no probe. An answer is addressed to the node that asked, and carries the
+  answerer's own wall clock. When it's delivered it goes to its sender's place, and no two nodes
+  share a place.
 
-**Only tested:** that probes go out on time and are answered from the neighbor's own clock, and so
-that a runaway is noticed at all; how clocks drift; when packets arrive; which reason a refusal
-gives; that the history that's handed over is whole, with every refusal and loss, so that no message
-vanishes; and reading and printing.
+**Only tested:** that each step is carried out at its time; that probes go out on time and are
+answered, and so that a runaway is noticed at all; what a drifting clock reads; that packets arrive
+when they're due, as they were sent; which reason a refusal gives; that the history that's handed
+over is whole, with every refusal and loss, so that no message vanishes; and reading and printing.
 
 Besides examples, the tests run generated storms of faults, on 1 to 12 nodes with varied settings. A
 storm's whole history has to equal a plain model's, and its printed lines are read back. Judged by
