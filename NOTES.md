@@ -5,8 +5,8 @@ SPEC.md leaves these open. Each has the answer that the program follows today.
 
 - **Should a restart free a runaway?** It can. The node forgets its readings, and once its startup
   wait is over it stamps unless most of its neighbors have objected again. A cut, one crashed
-  neighbor of two, or a slow link prevents that. So does a racing clock, which shortens the wait that
-  it times. One stamp from a clock that's a day fast then keeps that node's stamps ahead, and its
+  neighbor of two, or a slow link can prevent that. So can a racing clock, which cuts its own wait
+  short. One stamp from a clock that's a day fast then keeps that node's stamps ahead, and its
   messages refused, for a day. It goes on because the spec stops a node only when most disagree.
   Waiting until half agree would be safer, but a node that restarts alone could then never stamp.
 - **Is a mended clock good at once?** Not if it had drifted. To the node, being set right looks like

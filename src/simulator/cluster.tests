@@ -177,8 +177,7 @@ test "the longest times and the fastest clocks don't overflow" {
   drifts = ["a", "b", "c"].map(name => "0s drift {name} +10000%")
   steps = "{settings.join(";")}; {drifts.join(";")}; {age} clock c -{age}; {age} request a b"
 
-  // The request, its arrival and the reply's are an age apart, on clocks that run 101 times as
-  // fast.
+  // Each leg takes an age, on clocks that run 101 times as fast as true time.
   gain = 101 * 36_500 * 365 * 86_400_000
   expect stamps(steps) == "0:{gain}#0 1:{2 * gain}#0 1:{2 * gain}#1 0:{3 * gain}#0"
 }
