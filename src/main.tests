@@ -41,3 +41,92 @@ test "a reader that goes away ends the tool with 141" with scenarios {
     expect process.wait_for_exit(1m) == 141
   })
 }
+
+// `printed` is the whole output, but for its last line feed.
+fn expect_history(input: Str, printed: Str) {
+  with_tool(() => {
+    expect run_command("", input: input) == CommandResult { stdout: "{printed}\n" }
+  })
+}
+
+test "a restarted node doesn't stamp against the only answer that it has" with scenarios {
+  input = """
+    nodes a b c
+    0s crash a
+    0s crash c
+    1s clock c +1h
+    1s restart c
+    4s local c
+    5s clock c 0s
+    6s send c b
+    7s clock c +1h
+    8s local c
+    """
+  expect_history(input, """
+    History, in stamp order
+    STAMP    NODE   WALL   TRUE  EVENT
+    6.000#0  c     6.000  6.000  send m1 to b
+    6.005#0  b     6.005  6.005  receive m1 from c, stamped 6.000#0
+
+    Refusals and faults, in the order they happened
+     TRUE  NODE  INCIDENT
+    0.000  a     crashed
+    0.000  c     crashed
+    1.000  c     clock set to true time +3600.000s
+    1.000  c     restarted
+    1.000  c     starting: waiting for its neighbors' clocks
+    4.000  c     REFUSED local event: the node is starting
+    5.000  c     clock set to true time +0.000s
+    5.000  c     trusted: 0 of 2 neighbors disagree
+    7.000  c     clock set to true time +3600.000s
+    7.000  c     starting: waiting for its neighbors' clocks
+    8.000  c     REFUSED local event: the node is starting
+
+    2 stamped, 2 refused, 0 lost. Wall clocks alone would show 0 messages received before being sent.
+    """)
+}
+
+test "a node is held back while more disagree than agree, but not by a tie" with scenarios {
+  input = """
+    nodes a b c d e f
+    0s cut a
+    0s heal a b
+    0s heal a c
+    0s clock b +1h
+    1s restart a
+    2s local a
+    3s local a
+    3.5s clock c -1h
+    5s local a
+    5.5s heal a d
+    5.5s heal a e
+    7s local a
+    """
+  expect_history(input, """
+    History, in stamp order
+    STAMP    NODE   WALL   TRUE  EVENT
+    3.000#0  a     3.000  3.000  local event
+    7.000#0  a     7.000  7.000  local event
+
+    Refusals and faults, in the order they happened
+     TRUE  NODE  INCIDENT
+    0.000  a     all links cut
+    0.000  a     link with b healed
+    0.000  a     link with c healed
+    0.000  b     clock set to true time +3600.000s
+    0.000  b     ISOLATED: 5 of 5 neighbors disagree
+    1.000  a     restarted
+    1.000  a     starting: waiting for its neighbors' clocks
+    2.000  a     REFUSED local event: the node is starting
+    3.000  a     trusted: 1 of 5 neighbors disagree
+    3.500  c     clock set to true time -3600.000s
+    3.500  c     ISOLATED: 5 of 5 neighbors disagree
+    4.010  a     starting: waiting for its neighbors' clocks
+    5.000  a     REFUSED local event: the node is starting
+    5.500  a     link with d healed
+    5.500  a     link with e healed
+    6.010  a     trusted: 2 of 5 neighbors disagree
+
+    2 stamped, 2 refused, 0 lost. Wall clocks alone would show 0 messages received before being sent.
+    """)
+}
