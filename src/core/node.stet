@@ -107,6 +107,13 @@ pub spec fn is_outvoted(node: Node, now: Now) -> Bool {
   against > readings.size - against
 }
 
+// Whether more of its neighbors disagree with it than agree. One that's unheard does neither.
+pub spec fn is_doubted(node: Node, now: Now) -> Bool {
+  readings = node.evidence.readings
+  max_offset = node.clock.settings.max_offset
+  count_against(readings, now, max_offset) > count_for(readings, now, max_offset)
+}
+
 // Whether its startup wait is still running, and fewer than half its neighbors have agreed with it.
 pub spec fn is_waiting(node: Node, now: Now) -> Bool {
   readings = node.evidence.readings
@@ -140,6 +147,7 @@ pub fn Node.confirm_saved(edit self, ceiling: Millis) { @clock.confirm_saved(cei
 // Stamps an event, or fails with a Refusal.
 pub fn Node.stamp(edit self, now: Now, received: Stamp?) -> Stamp {
   claim if is_outvoted(old self, now) or is_waiting(old self, now) { fails }
+  claim if is_doubted(old self, now) { fails }
   claim if fails { identical(self, old self) }
 
   match @standing(now) {

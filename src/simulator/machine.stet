@@ -4,7 +4,7 @@
 import ../core/evidence { Now }
 import ../core/hybrid_clock { no_ceiling }
 import ../core/node {
-  Answer, Node, Probe, has_heard_nobody, has_kept, is_news, is_outvoted, is_waiting,
+  Answer, Node, Probe, has_heard_nobody, has_kept, is_doubted, is_news, is_outvoted, is_waiting,
 }
 import ../core/refusal { Refusal }
 import ../core/settings { Settings }
@@ -132,6 +132,7 @@ pub fn Machine.stamp(edit self, now: Now, received: Stamp?) -> Stamp {
   // What has to be refused is refused, and a refusal changes nothing, in memory or on disk.
   claim if is_too_far_ahead(received, now, @settings) { fails }
   claim if old @node is some(was) and (is_outvoted(was, now) or is_waiting(was, now)) { fails }
+  claim if old @node is some(was) and is_doubted(was, now) { fails }
   claim if old @node is none { fails }
   claim if fails { identical(self, old self) }
 

@@ -75,7 +75,7 @@ fn World.standing(self, node: Size) -> (Standing, Int) {
   neighbors = @servers.size - 1
   if 2 * against > neighbors { return (:isolated, against) }
   is_waiting = 2 * agreeing < neighbors and @uptime(node) < settings.startup_wait
-  (if is_waiting { :starting } else { :trusted }, against)
+  (if is_waiting or against > agreeing { :starting } else { :trusted }, against)
 }
 
 fn World.note(edit self, node: Size, incident: Incident) {
