@@ -4,8 +4,8 @@
 SPEC.md leaves these open. Each has the answer that the program follows today.
 
 - **Should a restart free a runaway?** It can. The node forgets its readings, and once its startup
-  wait is over it stamps unless most of its neighbors have objected again. A cut, one crashed
-  neighbor of two, or a slow link can prevent that. So can a racing clock, which cuts its own wait
+  wait is over it stamps unless more neighbors have objected than agreed. A cut or a slow
+  link can prevent that. So can a racing clock, which cuts its own wait
   short. One stamp from a clock that's a day fast then keeps that node's stamps ahead, and its
   messages refused, for a day. It goes on because the spec stops a node only when most disagree.
   Waiting until half agree would be safer, but a node that restarts alone could then never stamp.
@@ -36,8 +36,8 @@ SPEC.md leaves these open. Each has the answer that the program follows today.
 1. An accepted message's receipt is stamped later than its sending.
 2. A node's stamps strictly increase, across restarts and backward clock jumps.
 3. A stamp too far in the future is refused, and moves neither the receiver's clock nor its ceiling.
-4. A node issues no stamp while most of its neighbors disagree with its clock, by their latest
-   answers since it started.
+4. No node stamps while more of its neighbors disagree with its clock than agree, by their latest
+   answers since it started. A neighbor that hasn't answered does neither.
 5. A good clock is never isolated by a slow network, or by a minority of bad clocks, apart from the
    two exceptions above.
 6. Stamps stay near wall time: never behind the node's wall clock, and never pushed more than
@@ -47,6 +47,9 @@ SPEC.md leaves these open. Each has the answer that the program follows today.
 ## Other rules that a user would notice
 - An isolated or starting node refuses every event, receipts included. A refused message is dropped,
   and a refused request gets no reply.
+- A node that isn't isolated is starting whenever more of its neighbors disagree with it than agree,
+  even after its startup wait, and even if it was trusted. A tie doesn't hold it back. This can stop
+  a good node that hears only a bad one.
 - If several reasons apply, the first of these is given: down, isolated, starting, too far in the
   future, ceiling can't be saved.
 - A stamp is never taken back. A node that stamped while its clock was ahead keeps counting from

@@ -77,8 +77,8 @@ restarts and disk failures:
 - A node's stamps strictly increase, across restarts and backward jumps.
 - A stamp more than `max-offset` past the receiver's wall clock is refused. No refusal changes the
   node's clock or its disk.
-- A node issues no stamp while most of its neighbors disagree with it, by the readings it holds. Nor
-  does it during its startup wait, until at least half of them agree with it.
+- A node issues no stamp while more of its neighbors disagree with it than agree, by the readings it
+  holds. Nor does it during its startup wait, until at least half of them agree with it.
 - Nothing else is refused by a node that's up and has a working disk.
 - A node has one place for each neighbor's reading, and a restart empties them all. An answer is
   kept in its own neighbor's place, unless it's to a probe from an earlier boot or that neighbor has

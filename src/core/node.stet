@@ -121,18 +121,25 @@ pub spec fn is_waiting(node: Node, now: Now) -> Bool {
   now.uptime < node.clock.settings.startup_wait and agreeing < readings.size - agreeing
 }
 
+pub spec fn may_stamp(node: Node, now: Now) -> Bool {
+  not is_outvoted(node, now) and not is_doubted(node, now) and not is_waiting(node, now)
+}
+
 pub fn Node.standing(self, now: Now) -> Standing {
   claim (result == :isolated) == is_outvoted(self, now)
-  claim if result == :starting { now.uptime < @clock.settings.startup_wait }
-  claim (result == :starting) == (is_waiting(self, now) and not is_outvoted(self, now))
+  claim (result == :trusted) == may_stamp(self, now)
 
   proof counts_add_up(@evidence.readings, now, @clock.settings.max_offset)
   against = @against(now)
   half = @evidence.readings.size / 2
   if against > half { return :isolated }
 
+  unheard = @evidence.unheard()
+  agreeing = @evidence.readings.size - against - unheard
+  if against > agreeing { return :starting }
+
   // Those who haven't answered yet could still make a majority against it.
-  is_undecided = against + @evidence.unheard() > half
+  is_undecided = against + unheard > half
   if is_undecided and now.uptime < @clock.settings.startup_wait { :starting } else { :trusted }
 }
 
@@ -146,8 +153,7 @@ pub fn Node.confirm_saved(edit self, ceiling: Millis) { @clock.confirm_saved(cei
 
 // Stamps an event, or fails with a Refusal.
 pub fn Node.stamp(edit self, now: Now, received: Stamp?) -> Stamp {
-  claim if is_outvoted(old self, now) or is_waiting(old self, now) { fails }
-  claim if is_doubted(old self, now) { fails }
+  claim if not may_stamp(old self, now) { fails }
   claim if fails { identical(self, old self) }
 
   match @standing(now) {

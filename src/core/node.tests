@@ -31,11 +31,25 @@ test standing_after {
   [900, 900, none]   => :isolated
 }
 
-test "silent neighbors hold a node back only while it's starting" {
-  var node = hearing([900, none, none])
+test "silent neighbors hold a node back only during its startup wait" {
+  var node = hearing([0, 900, none])
   expect node.stamp(soon, none) fails :starting
   expect node.standing(Now { wall: 11_989, uptime: 1999 }) == :starting
   expect node.standing(Now { wall: 11_990, uptime: 2000 }) == :trusted
+}
+
+const after_the_wait = Now { wall: 11_990, uptime: 2000 }
+
+fn standing_later(offsets: [Int?]) -> Standing { hearing(offsets).standing(after_the_wait) }
+
+test standing_later {
+  [none, none]                 => :trusted
+  [900, none]                  => :starting
+  [900, none, none]            => :starting
+  [0, 900, none, none]         => :trusted
+  [0, 900, 900, none]          => :starting
+  [0, 0, 900, 900, none, none] => :trusted
+  [900, 900, none]             => :isolated
 }
 
 test "a jump isolates a node at once and for as long as it lasts, and leaves no trace" {

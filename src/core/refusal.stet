@@ -5,5 +5,5 @@ pub type Refusal =
   | too_far_ahead(by: Millis)  // The message's stamp is this far past the wall clock.
   | ceiling_not_saved
   | isolated
-  | starting  // Too few neighbors have answered since the node started.
+  | starting  // Too few neighbors agree with the node so far.
   | down      // The node has crashed.

@@ -1,8 +1,7 @@
 // Runs a scenario: it carries packets between the machines, applies the faults and keeps a history.
 import ../core/evidence { Now }
 import ../core/node {
-  Answer, Probe, Standing, answer, has_heard_nobody, has_kept, is_doubted, is_news, is_outvoted,
-  is_waiting,
+  Answer, Probe, Standing, answer, has_heard_nobody, has_kept, is_news, may_stamp,
 }
 import ../core/settings { Settings }
 import ../core/stamp { Millis, Stamp }
@@ -132,9 +131,7 @@ fn Cluster.stamp(edit self, node: NodeId, event: Event) -> Stamp? {
   proved require has_its_cause(event, @history.entries)
 
   claim if old @members[node].machine.node is some(was) and result is not none {
-    not is_outvoted(was, @now(node))
-      and not is_waiting(was, @now(node))
-      and not is_doubted(was, @now(node))
+    may_stamp(was, @now(node))
   }
 
   claim if result is some(stamp) {

@@ -76,7 +76,17 @@ test "a stopped clock's startup wait ends only when its neighbors answer" {
   expect troubles(steps) == "2@0 starting, 2@60000 refused starting, 2@61010 isolated"
 }
 
-// The next six tests show today's answers to open questions in NOTES.md, and change with them.
+test "a runaway that restarts doesn't stamp, though only half its neighbors can object" {
+  expect stamps("0s clock c +1h; 1s crash a; 1s restart c; 2999ms local c; 3s local c") == ""
+}
+
+test "a good node that hears only a bad one is held back until another agrees" {
+  expect troubles("0s crash a; 0s clock b +1h; 0s restart c; 5s local c; 5s restart a; 7s wait")
+    == "1@0 isolated, 2@0 starting, 2@5000 refused starting, 0@5000 starting, 2@5010 trusted, "
+      + "0@5010 trusted"
+}
+
+// The next five tests show today's answers to open questions in NOTES.md, and change with them.
 
 test "clocks that go bad in turn isolate a good one until it hears that the first was mended" {
   steps = "0s delay c a 300ms; 900ms clock c +1h; 1100ms clock c 0s; 1900ms clock b -1h; 3s wait"
@@ -84,14 +94,9 @@ test "clocks that go bad in turn isolate a good one until it hears that the firs
     == "2@900 isolated, 2@1100 trusted, 1@1900 isolated, 0@2010 isolated, 0@2305 trusted"
 }
 
-test "a runaway that restarts stamps after its wait if only half its neighbors can object" {
-  expect stamps("0s clock c +1h; 1s crash a; 1s restart c; 2999ms local c; 3s local c")
-    == "2:3603000#0"
-}
-
 test "a racing clock can finish its startup wait before the answers are back" {
   steps = "set delay 60ms; 0s drift c +10000%; 1s restart c; 1020ms local c; 2s wait"
-  expect troubles(steps) == "2@1000 starting, 2@1020 trusted, 2@1120 isolated"
+  expect troubles(steps) == "2@1000 starting, 2@1020 trusted, 2@1120 starting, 2@1120 isolated"
   expect stamps(steps) == "2:103020#0"
 }
 

@@ -3,9 +3,7 @@
 // claims hold for any `now`, and so for any behavior of the clocks.
 import ../core/evidence { Now }
 import ../core/hybrid_clock { no_ceiling }
-import ../core/node {
-  Answer, Node, Probe, has_heard_nobody, has_kept, is_doubted, is_news, is_outvoted, is_waiting,
-}
+import ../core/node { Answer, Node, Probe, has_heard_nobody, has_kept, is_news, may_stamp }
 import ../core/refusal { Refusal }
 import ../core/settings { Settings }
 import ../core/stamp { Millis, Stamp, max_counter }
@@ -131,14 +129,13 @@ pub fn Machine.stamp(edit self, now: Now, received: Stamp?) -> Stamp {
 
   // What has to be refused is refused, and a refusal changes nothing, in memory or on disk.
   claim if is_too_far_ahead(received, now, @settings) { fails }
-  claim if old @node is some(was) and (is_outvoted(was, now) or is_waiting(was, now)) { fails }
-  claim if old @node is some(was) and is_doubted(was, now) { fails }
+  claim if old @node is some(was) and not may_stamp(was, now) { fails }
   claim if old @node is none { fails }
   claim if fails { identical(self, old self) }
 
-  // Nothing else is refused, once the node has finished starting and while its disk works.
-  claim if old @node is some(was) and not is_outvoted(was, now) and not @is_disk_broken {
-    if not is_waiting(was, now) and not is_too_far_ahead(received, now, @settings) { succeeds }
+  // Nothing else is refused while its disk works.
+  claim if old @node is some(was) and may_stamp(was, now) and not @is_disk_broken {
+    if not is_too_far_ahead(received, now, @settings) { succeeds }
   }
 
   // It's the earliest stamp that will do.
