@@ -262,7 +262,7 @@ test "a minority of bad clocks can't isolate the others, or drag their stamps aw
   }
 }
 
-// The next two tests judge by true time, and not by the readings that the nodes hold.
+// The next three tests judge by true time, and not by the readings that the nodes hold.
 
 // Whether a step leaves every node in touch with the others, and its clock at most twice too fast.
 fn keeps_in_touch(step: Step, scenario: Scenario) -> Bool {
@@ -289,6 +289,17 @@ test "a node in touch with a good majority never stamps from a clock that's far 
     expect (entry.wall - entry.time).abs()
       <= scenario.settings.max_offset + round_trip + unseen_drift
   }
+}
+
+test "an isolated runaway stamps nothing in any storm that leaves its clock far off" (seed: u32) {
+  var scenario = storm(seed, :everywhere)
+  if scenario.names.size == 1 { return }  // It has nobody to isolate it.
+
+  // No clock in a storm gains or loses anything like a year.
+  year = 365 * 86_400_000
+  scenario.steps.retain(step => step.action is not :fault(0, :set_clock(_)))
+  scenario.steps.insert(0, Step { time: 0, action: :fault(0, :set_clock(year)) })
+  expect run(scenario).entries.count(entry => entry.node == 0) == 0
 }
 
 // Adds a step, this long after the last one.

@@ -23,6 +23,8 @@ data Server {
   is_up: Bool = true,
   is_disk_broken: Bool = false,
   ceiling: Millis? = none,
+  disk_says_isolated: Bool = false,
+  needs_half_to_agree: Bool = false,
   last: Stamp? = none,
   opinions: Map<Size, Opinion> = Map(),
   listed: Standing? = :trusted,
@@ -74,8 +76,21 @@ fn World.standing(self, node: Size) -> (Standing, Int) {
   against = opinions.size - agreeing
   neighbors = @servers.size - 1
   if 2 * against > neighbors { return (:isolated, against) }
-  is_waiting = 2 * agreeing < neighbors and @uptime(node) < settings.startup_wait
+  if 2 * agreeing >= neighbors { return (:trusted, against) }
+  is_waiting = @servers[node].needs_half_to_agree or @uptime(node) < settings.startup_wait
   (if is_waiting or against > agreeing { :starting } else { :trusted }, against)
+}
+
+// This looks at every node after everything that happens, so that no moment can be missed.
+fn World.remember_isolations(edit self) {
+  for node in 0..@servers.size {
+    if not @servers[node].is_up { continue }
+    (standing, _) = @standing(node)
+    edit server = @servers[node]
+    if standing == :isolated { server.needs_half_to_agree = true }
+    if standing == :trusted { server.needs_half_to_agree = false }
+    if not server.is_disk_broken { server.disk_says_isolated = server.needs_half_to_agree }
+  }
 }
 
 fn World.note(edit self, node: Size, incident: Incident) {
@@ -187,9 +202,14 @@ fn World.next_time(self) -> Millis { min(@parcels.first()?.due else @next_round(
 
 fn World.run_next(edit self) {
   @time = @next_time()
-  if @parcels.first()?.due == @time { return @receive(@parcels.remove(0)) }
-  @rounds += 1
-  for node in 0..@servers.size { @ask_peers(node) }
+  if @parcels.first()?.due == @time {
+    @receive(@parcels.remove(0))
+  } else {
+    @rounds += 1
+    for node in 0..@servers.size { @ask_peers(node) }
+  }
+
+  @remember_isolations()
 }
 
 fn World.links(self, node: Size, peer: Size?) -> List<(Size, Size)> {
@@ -204,6 +224,7 @@ fn World.restart(edit self, node: Size) {
   server.booted_at = @time
   server.last = server.ceiling.map(time => Stamp { time, counter: 65_535 })
   server.opinions = Map()
+  server.needs_half_to_agree = server.disk_says_isolated
   server.listed = none
   @ask_peers(node)
 }
@@ -245,6 +266,8 @@ pub fn expected_history(scenario: Scenario) -> History {
       :fault(node, fault) => world.suffer(node, fault)
       :wait => {}
     }
+
+    world.remember_isolations()
   }
 
   while world.parcels.any(parcel => parcel.content is :letter(_, _, _)) { world.run_next() }
