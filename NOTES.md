@@ -3,12 +3,6 @@
 ## Open questions
 SPEC.md leaves these open. Each has the answer that the program follows today.
 
-- **Should a restart free a runaway?** It can. The node forgets its readings, and once its startup
-  wait is over it stamps unless more neighbors have objected than agreed. A cut or a slow
-  link can prevent that. So can a racing clock, which cuts its own wait
-  short. One stamp from a clock that's a day fast then keeps that node's stamps ahead, and its
-  messages refused, for a day. It goes on because the spec stops a node only when most disagree.
-  Waiting until half agree would be safer, but a node that restarts alone could then never stamp.
 - **Is a mended clock good at once?** Not if it had drifted. To the node, being set right looks like
   a jump, so it can be isolated until its neighbors answer again, which a cut or a slow link delays.
   That's an exception to rule 5, made because trusting such a jump would break rule 4.
@@ -43,6 +37,8 @@ SPEC.md leaves these open. Each has the answer that the program follows today.
 6. Stamps stay near wall time: never behind the node's wall clock, and never pushed more than
    `max-offset` (and one millisecond, if a counter is full) ahead of it by a message.
 7. The history shows every stamp, in order, and every refusal. No message vanishes without a line.
+8. A node that was isolated, and whose disk works, stamps nothing until at least half of all its
+   neighbors agree with it, through any crashes and restarts.
 
 ## Other rules that a user would notice
 - An isolated or starting node refuses every event, receipts included. A refused message is dropped,
@@ -50,6 +46,11 @@ SPEC.md leaves these open. Each has the answer that the program follows today.
 - A node that isn't isolated is starting whenever more of its neighbors disagree with it than agree,
   even after its startup wait, and even if it was trusted. A tie doesn't hold it back. This can stop
   a good node that hears only a bad one.
+- Once isolated, a node is isolated while most disagree, and otherwise starting, with no time limit,
+  until at least half agree. Then its past counts for nothing, and its next restart is ordinary.
+- Only the disk carries an isolation across a restart, and saving it never moves the ceiling. A
+  broken disk keeps what it had, either way, and is brought up to date as soon as it's mended, if
+  the node is up.
 - If several reasons apply, the first of these is given: down, isolated, starting, too far in the
   future, ceiling can't be saved.
 - A stamp is never taken back. A node that stamped while its clock was ahead keeps counting from

@@ -8,7 +8,14 @@ It takes traffic and clock faults, and prints the history in stamp order, with e
 - Before it stamps, a node makes sure that a **ceiling** on its disk covers the stamp. After a crash
   it goes on from that ceiling, whatever its wall clock says.
 - Nodes **probe** each other's wall clocks. One that most of its neighbors disagree with is
-  **isolated**, and issues no stamps until that changes.
+  **isolated**, and issues no stamps until at least half of them agree with it. Its disk remembers
+  that, so a restart doesn't free it. Any other node is **starting**, and issues none either, while
+  more of its neighbors disagree with it than agree.
+
+**A limit:** a node whose disk doesn't say that it was isolated, and that hears nobody after a
+restart, still stamps once its startup wait is over, however wrong its clock is. Its clock may have
+gone bad while it was down, or its disk may have been broken when it was isolated. A racing clock
+cuts its own wait short.
 
 ## Running it
 Build it with `stet build`, which writes tmp/main. It reads the file that you name, or standard input.
@@ -48,7 +55,7 @@ A run ends when its last step is done and its last message has arrived.
 | `clock a -2s` | a's wall clock jumps to this far from true time. `clock a 0s` mends it |
 | `drift a +0.5%` | a's clock runs this much fast from now on, from -100% (stopped) to +10000% |
 | `crash a`, `restart a` | a loses all but its disk, or starts again from it, even if it was up |
-| `break-disk a`, `mend-disk a` | a can't save a ceiling, or can again |
+| `break-disk a`, `mend-disk a` | a can't save a ceiling or an isolation, or can again |
 | `cut a b`, `heal a b` | The link is cut or healed, both ways. Without b, all of a's links are |
 | `delay a b 300ms` | What a sends to b takes this long from now on |
 | `wait` | Nothing, but the run lasts until then |
@@ -59,7 +66,7 @@ A line such as `set max-offset 250ms` changes a setting for the whole run.
 |-|-|-|
 | `max-offset` | 500ms | How far clocks may differ, and how far in the future a message's stamp may be |
 | `ceiling-lead` | 100ms | How far past the wall clock a new ceiling is put |
-| `startup-wait` | 2s | The longest that a restarted node waits, by its own clock, to hear that half its neighbors agree |
+| `startup-wait` | 2s | The longest that a restarted node waits, by its own clock, to hear that half its neighbors agree. One that was isolated waits with no limit |
 | `probe-every` | 1s | How often each node probes all the others |
 | `delay` | 5ms | Each link's delay at the start |
 
@@ -79,6 +86,10 @@ restarts and disk failures:
   node's clock or its disk.
 - A node issues no stamp while more of its neighbors disagree with it than agree, by the readings it
   holds. Nor does it during its startup wait, until at least half of them agree with it.
+- A node that finds most of its neighbors against it issues no stamp until at least half of them
+  agree, through any crashes and restarts while its disk works. Once they do, it forgets that.
+- A working disk is always up to date with a running node's isolation, and a broken one keeps what
+  it had. A restart goes by the disk alone.
 - Nothing else is refused by a node that's up and has a working disk.
 - A node has one place for each neighbor's reading, and a restart empties them all. An answer is
   kept in its own neighbor's place, unless it's to a probe from an earlier boot or that neighbor has
@@ -102,6 +113,8 @@ uptime since it was read:
 
 - Every machine follows the scenario's `max-offset`, `ceiling-lead` and `startup-wait`. A crash
   stops its node, and a restart starts one with no readings and no uptime.
+- A node takes note of whether it's isolated, or free again, after each answer that reaches it and
+  each fault that a step gives it, a jump of its clock included.
 - Each stamp that a machine issues is recorded once, and no other is. Sorting loses none, and the
   history is in stamp order.
 - Each receipt in the history has its message's sending there too, with an earlier stamp.
@@ -109,14 +122,16 @@ uptime since it was read:
   answerer's own wall clock. When it's delivered it goes to its sender's place, and no two nodes
   share a place.
 
-**Only tested:** that each step is carried out at its time; that probes go out on time and are
+**Only tested:** that each step is carried out at its time; that nothing but an answer or a fault
+changes who agrees with a node; that probes go out on time and are
 answered, and so that a runaway is noticed at all; what a drifting clock reads; that packets arrive
 when they're due, as they were sent; which reason a refusal gives; that the history that's handed
 over is whole, with every refusal and loss, so that no message vanishes; and reading and printing.
 
 Besides examples, the tests run generated storms of faults, on 1 to 12 nodes with varied settings. A
 storm's whole history has to equal a plain model's, and its printed lines are read back. Judged by
-true time, runaways that can reach a good majority have to be stopped, a bad minority mustn't
+true time, runaways that can reach a good majority have to be stopped, an isolated one has to stay
+stopped, a bad minority mustn't
 isolate the others or drag their stamps away, and every node has to rejoin once all is mended.
 
 **Checked at run time:** arithmetic overflow and indexes. The proofs are about calls that return,

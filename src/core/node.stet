@@ -4,6 +4,9 @@
 // and passes the replies to `hear`. Probes carry no stamps, so an isolated node keeps exchanging
 // them, which is how it learns that it may rejoin. Events are stamped in the steps that HybridClock
 // gives.
+//
+// The owner also calls `review` after each answer and each jump of the wall clock, since those can
+// isolate the node, and keeps `was_isolated` on disk.
 part isolation
 
 import ./evidence {
@@ -24,6 +27,7 @@ pub type Node {
   pub readonly probes: Int = 0,  // How many it has made since it started.
   pub readonly clock: HybridClock,
   pub readonly evidence: Evidence,
+  pub readonly was_isolated: Bool,  // It has been isolated, in any boot, and not trusted since.
 }
   // It keeps one place for each neighbor, and only an answer changes what's in them.
   claim every method {
@@ -31,16 +35,25 @@ pub type Node {
   }
   claim every method except [hear] { @evidence == old @evidence }
   claim every method { @probes >= old @probes }
+  claim every method except [review] { @was_isolated == old @was_isolated }
 
 pub spec fn has_heard_nobody(node: Node, neighbors: Int) -> Bool {
   node.evidence.readings.size == neighbors and every held in node.evidence.readings { held is none }
 }
 
-// `boot` has to differ each time that this node starts, and `ceiling` is what's on its disk.
-pub fn Node.start(settings: Settings, neighbors: Size, boot: Int, ceiling: Millis) -> Node {
+// `boot` has to differ each time that this node starts. `ceiling` and `was_isolated` are what's on
+// its disk.
+pub fn Node.start(
+  settings: Settings,
+  neighbors: Size,
+  boot: Int,
+  ceiling: Millis,
+  was_isolated: Bool,
+) -> Node {
   claim result.boot == boot and has_heard_nobody(result, neighbors)
 
-  Node { boot, clock: HybridClock.resume(settings, ceiling), evidence: Evidence(neighbors) }
+  clock = HybridClock.resume(settings, ceiling)
+  Node { boot, clock, evidence: Evidence(neighbors), was_isolated }
 }
 
 pub fn Node.probe(edit self, now: Now) -> Probe {
@@ -114,11 +127,15 @@ pub spec fn is_doubted(node: Node, now: Now) -> Bool {
   count_against(readings, now, max_offset) > count_for(readings, now, max_offset)
 }
 
-// Whether its startup wait is still running, and fewer than half its neighbors have agreed with it.
-pub spec fn is_waiting(node: Node, now: Now) -> Bool {
+// Whether at least half of all its neighbors agree with it.
+pub spec fn is_backed(node: Node, now: Now) -> Bool {
   readings = node.evidence.readings
-  agreeing = count_for(readings, now, node.clock.settings.max_offset)
-  now.uptime < node.clock.settings.startup_wait and agreeing < readings.size - agreeing
+  2 * count_for(readings, now, node.clock.settings.max_offset) >= readings.size
+}
+
+// It waits to be backed until its startup wait is over, or with no limit if it was isolated.
+pub spec fn is_waiting(node: Node, now: Now) -> Bool {
+  (now.uptime < node.clock.settings.startup_wait or node.was_isolated) and not is_backed(node, now)
 }
 
 pub spec fn may_stamp(node: Node, now: Now) -> Bool {
@@ -140,7 +157,30 @@ pub fn Node.standing(self, now: Now) -> Standing {
 
   // Those who haven't answered yet could still make a majority against it.
   is_undecided = against + unheard > half
-  if is_undecided and now.uptime < @clock.settings.startup_wait { :starting } else { :trusted }
+  must_wait = @was_isolated or now.uptime < @clock.settings.startup_wait
+  if is_undecided and must_wait { :starting } else { :trusted }
+}
+
+// Whether it has taken note of being isolated, or of being free to forget that it was.
+pub spec fn is_reviewed(node: Node, now: Now) -> Bool {
+  if node.was_isolated { not is_backed(node, now) } else { not is_outvoted(node, now) }
+}
+
+// Brings `was_isolated` up to date, and returns the node's standing.
+pub fn Node.review(edit self, now: Now) -> Standing {
+  claim is_reviewed(self, now)
+  claim if is_reviewed(old self, now) { identical(self, old self) }
+  claim result == @standing(now)
+
+  proof counts_add_up(@evidence.readings, now, @clock.settings.max_offset)
+  standing = @standing(now)
+  match standing {
+    :isolated => @was_isolated = true
+    :trusted => @was_isolated = false
+    :starting => {}
+  }
+
+  standing
 }
 
 pub fn Node.ceiling_to_save(self, now: Now, received: Stamp?) -> Millis? {

@@ -1,7 +1,7 @@
 // Runs a scenario: it carries packets between the machines, applies the faults and keeps a history.
 import ../core/evidence { Now }
 import ../core/node {
-  Answer, Probe, Standing, answer, has_heard_nobody, has_kept, is_news, may_stamp,
+  Answer, Probe, Standing, answer, has_heard_nobody, has_kept, is_news, is_reviewed, may_stamp,
 }
 import ../core/settings { Settings }
 import ../core/stamp { Millis, Stamp }
@@ -116,11 +116,17 @@ fn Cluster.note(edit self, node: NodeId, incident: Incident) {
   @history.notes.push(Note { time: @time, node, incident })
 }
 
-fn Cluster.note_standing(edit self, node: NodeId) {
-  running = @members[node].machine.node else return
+// Whether a node, if it's up, has taken note of how it stands at this moment.
+spec fn has_reviewed(cluster: Cluster, node: NodeId) -> Bool {
+  cluster.members[node].machine.node is not some(running) or is_reviewed(running, cluster.now(node))
+}
+
+// Has a node review its standing, and lists any change in the history.
+fn Cluster.review(edit self, node: NodeId) {
   now = @now(node)
-  standing = running.standing(now)
+  standing = @members[node].machine.review(now) else return
   if @members[node].noted_standing == standing { return }
+  running = @members[node].machine.node else panic("it has a standing")
   against = running.against(now)
   @members[node].noted_standing = standing
   @note(node, :became(standing, against))
@@ -145,7 +151,7 @@ fn Cluster.stamp(edit self, node: NodeId, event: Event) -> Stamp? {
       and refused == event
   }
 
-  @note_standing(node)
+  @review(node)
   now = @now(node)
   received: Stamp? = if event is :receipt(_, sent, _) { sent } else { none }
   stamp = @members[node].machine.stamp(now, received) catch refusal {
@@ -170,7 +176,7 @@ fn Cluster.send(edit self, kind: Kind, from: NodeId, to: NodeId) {
 }
 
 fn Cluster.probe_neighbors(edit self, node: NodeId) {
-  @note_standing(node)
+  @review(node)
   now = @now(node)
   probe = @members[node].machine.probe(now) else return
   for peer in 0..@members.size {
@@ -192,6 +198,8 @@ fn Cluster.deliver(edit self, delivery: Delivery<Packet>) {
     @members[delivery.to].machine.node is some(after)
       and has_kept(was, after, @now(delivery.to), place, heard)
   }
+
+  claim if delivery.packet is :answer(_) { has_reviewed(self, delivery.to) }
 
   // All that a probe can cause is an answer to its sender, from the receiver's own wall clock.
   claim if delivery.packet is :probe(asked) {
@@ -220,7 +228,7 @@ fn Cluster.deliver(edit self, delivery: Delivery<Packet>) {
     }
     :answer(heard) => {
       @members[node].machine.hear(now, neighbor_number(node, delivery.from), heard)
-      @note_standing(node)
+      @review(node)
     }
   }
 }
@@ -245,7 +253,15 @@ fn Cluster.set_cut(edit self, node: NodeId, peer: NodeId?, is_cut: Bool) {
   for other in 0..@members.size { @network.set_cut(node, other, is_cut) }
 }
 
+spec fn has_just_started(cluster: Cluster, node: NodeId) -> Bool {
+  cluster.now(node).uptime == 0
+    and cluster.members[node].machine.node is some(running)
+    and has_heard_nobody(running, cluster.members.size - 1)
+}
+
 fn Cluster.restart(edit self, node: NodeId) {
+  claim has_just_started(self, node)
+
   edit member = @members[node]
   member.clock.reboot(@time)
   member.machine.boot()
@@ -254,31 +270,30 @@ fn Cluster.restart(edit self, node: NodeId) {
 }
 
 fn Cluster.inject(edit self, node: NodeId, fault: Fault) {
+  claim if fault is :restart { has_just_started(self, node) }
+
   @note(node, :fault(fault))
   match fault {
     :set_clock(offset) => @members[node].clock.set_offset(@time, offset)
     :set_drift(drift) => @members[node].clock.set_drift(@time, drift)
     :crash => @members[node].machine.crash()
     :restart => @restart(node)
-    :break_disk => @members[node].machine.is_disk_broken = true
-    :mend_disk => @members[node].machine.is_disk_broken = false
+    :break_disk => @members[node].machine.break_disk()
+    :mend_disk => @members[node].machine.mend_disk()
     :cut(peer) => @set_cut(node, peer, true)
     :heal(peer) => @set_cut(node, peer, false)
     :set_delay(to, delay) => @network.set_delay(node, to, delay)
   }
 
-  @note_standing(node)
+  @review(node)
 }
 
 fn Cluster.act(edit self, action: Action) {
   claim if action is :fault(node, :crash) { @members[node].machine.node is none }
+  claim if action is :fault(node, _) { has_reviewed(self, node) }
 
   // A restart begins the startup wait afresh, even on a node that was up.
-  claim if action is :fault(node, :restart) {
-    @now(node).uptime == 0
-      and @members[node].machine.node is some(running)
-      and has_heard_nobody(running, @members.size - 1)
-  }
+  claim if action is :fault(node, :restart) { has_just_started(self, node) }
 
   match action {
     :local(node) => _ = @stamp(node, :local)

@@ -28,6 +28,10 @@ fn troubles(steps: Str) -> Text {
   seen.join(", ")
 }
 
+fn troubles_of(node: NodeId, steps: Str) -> Text {
+  troubles(steps).split_text(", ").filter(trouble => trouble.starts_with("{node}@")).join(", ")
+}
+
 test "a slow server's reply is stamped after the request" {
   expect stamps("0s clock b -200ms; 1s request a b") == "0:1000#0 1:1000#1 1:1000#2 0:1010#0"
 }
@@ -78,6 +82,33 @@ test "a stopped clock's startup wait ends only when its neighbors answer" {
 
 test "a runaway that restarts doesn't stamp, though only half its neighbors can object" {
   expect stamps("0s clock c +1h; 1s crash a; 1s restart c; 2999ms local c; 3s local c") == ""
+}
+
+test "an isolated node needs half of all its neighbors to agree, even without a restart" {
+  // After its restart, a hears only b, c and d, until e is back.
+  steps = "nodes d e f; 0s crash e; 0s crash f; 0s restart a; 3s clock b +1h; 3s clock c +1h; "
+    + "3s clock d -1h; 4500ms clock b 0s; 4500ms clock c 0s; 1h local a; 1h restart e; 1h2s local a"
+  expect troubles_of(0, steps)
+    == "0@0 starting, 0@10 trusted, 0@3010 starting, 0@3010 isolated, 0@5010 starting, "
+      + "0@3600000 refused starting, 0@3600010 trusted"
+}
+
+test "an isolation outlasts a crash in the same instant, whether a jump or an answer began it" {
+  restart_alone = "2s cut c; 2s restart c; 1h local c"
+  expect stamps("1s clock c +1h; 1s crash c; {restart_alone}") == ""
+  expect stamps("0s drift c +100%; 1010ms crash c; {restart_alone}") == ""
+}
+
+test "saving an isolation leaves the ceiling where it was" {
+  expect stamps("1s local c; 1s clock c +1h; 1s restart c; 1s clock c 0s; 1050ms local c")
+    == "2:1000#0 2:1101#0"
+}
+
+test "a broken disk keeps an isolation that has ended, until it's mended while the node is up" {
+  freed = "0s clock c +1h; 1s break-disk c; 1s clock c 0s; 2s cut c"
+  expect stamps("{freed}; 3s crash c; 3s mend-disk c; 3s restart c; 1m local c") == ""
+  expect stamps("{freed}; 3s restart c; 3s mend-disk c; 1m local c") == ""
+  expect stamps("{freed}; 3s mend-disk c; 3s restart c; 1m local c") == "2:60000#0"
 }
 
 test "a good node that hears only a bad one is held back until another agrees" {

@@ -3,7 +3,10 @@
 // claims hold for any `now`, and so for any behavior of the clocks.
 import ../core/evidence { Now }
 import ../core/hybrid_clock { no_ceiling }
-import ../core/node { Answer, Node, Probe, has_heard_nobody, has_kept, is_news, may_stamp }
+import ../core/node {
+  Answer, Node, Probe, Standing, has_heard_nobody, has_kept, is_backed, is_news, is_outvoted,
+  is_reviewed, may_stamp,
+}
 import ../core/refusal { Refusal }
 import ../core/settings { Settings }
 import ../core/stamp { Millis, Stamp, max_counter }
@@ -13,7 +16,8 @@ pub type Machine {
   pub readonly neighbors: Size,
   boots: Size = 0,
   saved_ceiling: Millis = no_ceiling,
-  pub is_disk_broken: Bool = false,
+  saved_isolation: Bool = false,  // The disk's copy of the node's `was_isolated`.
+  pub readonly is_disk_broken: Bool = false,
   pub readonly node: Node? = none,  // It's none while the machine is down.
   // Every stamp so far, from every boot.
   pub readonly issued: ProofOnly<List<Stamp>> = proof_only([]),
@@ -62,6 +66,30 @@ pub type Machine {
         <= furthest_rank(@highest_wall, @settings, @boots, @issued.size)
   }
 
+  // A working disk is up to date with its node's isolation, and any other keeps what it had.
+  claim if @node is some(running) and not @is_disk_broken {
+    @saved_isolation == running.was_isolated
+  }
+
+  claim every method {
+    if @is_disk_broken or @node is none { @saved_isolation == old @saved_isolation }
+  }
+
+  claim every method except [break_disk, mend_disk] { @is_disk_broken == old @is_disk_broken }
+
+  // Only a review begins or ends an isolation, or a crash or a restart while the disk is broken.
+  claim every method except [review, crash, boot] {
+    remembers_isolation(self) == remembers_isolation(old self)
+  }
+
+  claim every method except [review] {
+    if not @is_disk_broken { remembers_isolation(self) == remembers_isolation(old self) }
+  }
+
+spec fn remembers_isolation(machine: Machine) -> Bool {
+  if machine.node is some(running) { running.was_isolated } else { machine.saved_isolation }
+}
+
 // Numbers all possible stamps in order.
 spec fn rank(time: Int, counter: Int) -> Int { time * (max_counter + 1) + counter }
 
@@ -74,7 +102,7 @@ spec fn furthest_rank(highest_wall: Int, settings: Settings, boots: Int, stamps:
 pub fn Machine.new(settings: Settings, neighbors: Size) -> Machine {
   claim result.settings == settings and result.neighbors == neighbors
   claim result.node is none and result.saved_ceiling == no_ceiling and result.boots == 0
-  claim result.issued.size == 0
+  claim result.issued.size == 0 and not result.saved_isolation and not result.is_disk_broken
 
   Machine { settings, neighbors }
 }
@@ -90,9 +118,42 @@ pub fn Machine.boot(edit self) {
   claim @boots == old @boots + 1
   claim @node is some(running) and has_heard_nobody(running, @neighbors)
   claim @node is some(running) and running.clock.last.time == @saved_ceiling
+  claim remembers_isolation(self) == old @saved_isolation
 
   @boots += 1
-  @node = Node.start(@settings, @neighbors, @boots, @saved_ceiling)
+  @node = Node.start(@settings, @neighbors, @boots, @saved_ceiling, @saved_isolation)
+}
+
+pub fn Machine.break_disk(edit self) {
+  claim @is_disk_broken
+
+  @is_disk_broken = true
+}
+
+pub fn Machine.mend_disk(edit self) {
+  claim not @is_disk_broken
+
+  @is_disk_broken = false
+  if @node is some(running) { @saved_isolation = running.was_isolated }
+}
+
+// Has the node review its standing, and saves whether it was isolated. Returns none if it's down.
+pub fn Machine.review(edit self, now: Now) -> Standing? {
+  claim (result is none) == (@node is none)
+  claim if @node is some(running) {
+    is_reviewed(running, now) and result == running.standing(now)
+  }
+
+  // An isolation begins when most disagree, and lasts until at least half agree.
+  claim if old @node is some(was) {
+    remembers_isolation(self)
+      == (is_outvoted(was, now) or (was.was_isolated and not is_backed(was, now)))
+  }
+
+  edit running = @node else return none
+  standing = running.review(now)
+  if not @is_disk_broken { @saved_isolation = running.was_isolated }
+  standing
 }
 
 // Returns none if the machine is down.
@@ -130,6 +191,10 @@ pub fn Machine.stamp(edit self, now: Now, received: Stamp?) -> Stamp {
   // What has to be refused is refused, and a refusal changes nothing, in memory or on disk.
   claim if is_too_far_ahead(received, now, @settings) { fails }
   claim if old @node is some(was) and not may_stamp(was, now) { fails }
+  claim if succeeds and remembers_isolation(old self) {
+    old @node is some(was) and is_backed(was, now)
+  }
+
   claim if old @node is none { fails }
   claim if fails { identical(self, old self) }
 

@@ -19,10 +19,10 @@ test "stamps go on from the ceiling after a crash, though the clock went back me
 test "with a broken disk, stamps go as far as the ceiling and no further" {
   var machine = lone_machine()
   expect machine.stamp(at(1000), none) == Stamp { time: 1000 }
-  machine.is_disk_broken = true
+  machine.break_disk()
   expect machine.stamp(at(1100), none) == Stamp { time: 1100 }
   expect machine.stamp(at(1101), none) fails :ceiling_not_saved
-  machine.is_disk_broken = false
+  machine.mend_disk()
   expect machine.stamp(at(1101), none) == Stamp { time: 1101 }
 }
 
