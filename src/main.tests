@@ -222,3 +222,28 @@ test "a mended disk learns of an isolation only if its node is up" with scenario
     1 stamped, 1 refused, 0 lost. Wall clocks alone would show 0 messages received before being sent.
     """)
 }
+
+test "a tight max-offset doesn't get a restarted node's message refused" with scenarios {
+  input = """
+    nodes a b c
+    set max-offset 50ms
+    1s local a
+    1s restart a
+    1020ms send a b
+    """
+  expect_history(input, """
+    History, in stamp order
+    STAMP    NODE   WALL   TRUE  EVENT
+    1.000#0  a     1.000  1.000  local event
+    1.051#0  a     1.020  1.020  send m1 to b
+    1.051#1  b     1.025  1.025  receive m1 from a, stamped 1.051#0
+
+    Refusals and faults, in the order they happened
+     TRUE  NODE  INCIDENT
+    1.000  a     restarted
+    1.000  a     starting: waiting for its neighbors' clocks
+    1.010  a     trusted: 0 of 2 neighbors disagree
+
+    3 stamped, 0 refused, 0 lost. Wall clocks alone would show 0 messages received before being sent.
+    """)
+}
