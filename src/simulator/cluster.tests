@@ -173,6 +173,17 @@ test "ceiling-lead sets where a restarted node goes on from" {
   expect stamps("set ceiling-lead 3s; 1s local a; 1s restart a; 2s local a") == "0:1000#0 0:4001#0"
 }
 
+test "with true clocks, a restarted node's message is accepted" (
+  offset: u16,
+  lead: u16,
+  pause: u8,
+) {
+  (first, second) = ("set max-offset {offset}ms", "set ceiling-lead {lead}ms")
+  settings = each("{first}; {second}", "{second}; {first}")
+  steps = "{settings}; 1s local a; 1s restart a; {1010 + Int(pause)}ms send a b"
+  expect troubles(steps) == "0@1000 starting, 0@1010 trusted"
+}
+
 test "startup-wait sets how long silent neighbors hold a node back" {
   expect troubles("set startup-wait 7s; 0s cut c; 0s restart c; 6999ms local c; 7s local c")
     == "2@0 starting, 2@6999 refused starting, 2@7000 trusted"
@@ -285,7 +296,7 @@ test "a minority of bad clocks can't isolate the others, or drag their stamps aw
   }
 
   // A restart goes on from the ceiling, and a millisecond past it.
-  lead = max(scenario.settings.max_offset, scenario.settings.ceiling_lead)
+  lead = scenario.settings.max_offset
   for entry in history.entries {
     if entry.node < first_good { continue }
     restarts = scenario.steps.count(step => step.action == :fault(entry.node, :restart))

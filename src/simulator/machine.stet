@@ -93,9 +93,9 @@ spec fn remembers_isolation(machine: Machine) -> Bool {
 // Numbers all possible stamps in order.
 spec fn rank(time: Int, counter: Int) -> Int { time * (max_counter + 1) + counter }
 
-// Past what the settings allow, each boot can add a millisecond, and each stamp a count.
+// Past what a neighbor would accept, each boot can add a millisecond, and each stamp a count.
 spec fn furthest_rank(highest_wall: Int, settings: Settings, boots: Int, stamps: Int) -> Int {
-  rank(highest_wall + max(settings.max_offset, settings.ceiling_lead) + boots, stamps)
+  rank(highest_wall + settings.max_offset + boots, stamps)
 }
 
 // Returns a machine that's down, with an empty disk.
@@ -224,7 +224,7 @@ pub fn Machine.stamp(edit self, now: Now, received: Stamp?) -> Stamp {
   claim @saved_ceiling >= old @saved_ceiling
   claim if @is_disk_broken { @saved_ceiling == old @saved_ceiling }
   claim if succeeds and @saved_ceiling != old @saved_ceiling {
-    @saved_ceiling <= max(result.time, now.wall + @settings.ceiling_lead)
+    @saved_ceiling == max(result.time, now.wall + min(@settings.ceiling_lead, @settings.max_offset))
   }
 
   edit running = @node else fail Refusal.down

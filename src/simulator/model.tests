@@ -124,7 +124,8 @@ fn World.issue_stamp(edit self, node: Size, event: Event) -> Stamp {
   stamp = candidates.max() else panic("the wall clock is a candidate")
   if server.ceiling is not some(ceiling) or ceiling < stamp.time {
     if server.is_disk_broken { fail Refusal.ceiling_not_saved }
-    server.ceiling = max(stamp.time, wall + @scenario.settings.ceiling_lead)
+    lead = min(@scenario.settings.ceiling_lead, @scenario.settings.max_offset)
+    server.ceiling = max(stamp.time, wall + lead)
   }
 
   server.last = stamp
