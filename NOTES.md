@@ -16,9 +16,10 @@ SPEC.md leaves these open. Each has the answer that the program follows today.
 - **Should a slow link free a runaway?** It does, if the round trip is long enough to explain the
   difference, since a vague new answer replaces an exact old one. Keeping the old one would leave a
   good node stopped after its neighbors' clocks were mended, for as long as the link was slow.
-- **May `ceiling-lead` be more than `max-offset`?** Yes, and it is by default if `max-offset` is set
-  below 100ms. A restarted node's messages can then be refused for up to the difference, though
-  every clock is true. The lead could be capped at `max-offset`, or such settings refused.
+- **Should the ceiling's lead stop short of `max-offset`?** It doesn't. Each restart goes on from
+  1 ms past the ceiling, so when the lead is all of `max-offset`, a healthy node's next stamp can be
+  1 ms too far ahead. Any delay usually hides that. But its message is refused if it arrives in the
+  millisecond in which the ceiling was saved, or just after, at a clock that's a little slow.
 - **How far in the future is too far?** More than `max-offset` past the receiver's wall clock. It
   isn't measured from the receiver's last stamp, or a chain of messages could walk it ever further.
   So if every clock is set back an hour, messages are refused for an hour, even those with stamps

@@ -65,7 +65,7 @@ A line such as `set max-offset 250ms` changes a setting for the whole run.
 | Setting | Default | What it is |
 |-|-|-|
 | `max-offset` | 500ms | How far clocks may differ, and how far in the future a message's stamp may be |
-| `ceiling-lead` | 100ms | How far past the wall clock a new ceiling is put |
+| `ceiling-lead` | 100ms | How far past the wall clock a new ceiling is put. If `max-offset` is less, that's used instead |
 | `startup-wait` | 2s | The longest that a restarted node waits, by its own clock, to hear that half its neighbors agree. One that was isolated waits with no limit |
 | `probe-every` | 1s | How often each node probes all the others |
 | `delay` | 5ms | Each link's delay at the start |
@@ -98,8 +98,8 @@ restarts and disk failures:
   latest of: the wall clock plus `max-offset`, the node's previous stamp, and the ceiling that it
   restarted from. Only issuing a stamp moves the ceiling.
 - Over a machine's whole life, its stamps and its ceiling lead the highest wall clock reading that
-  it has stamped at by no more than the greater of `max-offset` and `ceiling-lead`, plus 1 ms for
-  each boot and for each 65,536 stamps.
+  it has stamped at by no more than `max-offset`, plus 1 ms for each boot and for each 65,536
+  stamps.
 
 **Proved of the readings,** supposing that each neighbor's clock has kept pace with the node's
 uptime since it was read:

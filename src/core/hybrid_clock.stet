@@ -45,8 +45,9 @@ pub fn HybridClock.ceiling_to_save(self, wall: Millis, received: Stamp?) -> Mill
   if stamp.time <= @ceiling { return none }
 
   // The lead is added to the wall clock and not to the stamp. Otherwise each restart in a crash
-  // loop would push the stamps one more lead into the future.
-  max(stamp.time, wall + @settings.ceiling_lead)
+  // loop would push the stamps one more lead into the future. A restart goes on from the ceiling,
+  // so a lead that's longer than `max_offset` would get its messages refused.
+  max(stamp.time, wall + min(@settings.ceiling_lead, @settings.max_offset))
 }
 
 pub fn HybridClock.confirm_saved(edit self, ceiling: Millis) {

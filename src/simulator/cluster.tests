@@ -135,9 +135,10 @@ test "a runaway is freed by round trips that are long enough to explain it" {
   expect troubles("0s clock c +2s; 1500ms delay c a 3s; 6s wait") == "2@0 isolated, 2@5005 trusted"
 }
 
-test "a ceiling-lead above max-offset gets a good node's messages refused just after a restart" {
-  steps = "set max-offset 50ms; 1s local a; 1s restart a; 1045ms send a b; 1046ms send a c"
-  expect troubles(steps) == "0@1000 starting, 0@1010 trusted, 1@1050 refused too_far_ahead(51)"
+test "a message that arrives in the millisecond of its sender's last ceiling can be refused" {
+  steps =
+    "set max-offset 50ms; set delay 0s; 1s local a; 1s restart a; 1s send a b; 1001ms send a c"
+  expect troubles(steps) == "0@1000 starting, 0@1000 trusted, 1@1000 refused too_far_ahead(51)"
 }
 
 test "when every clock is set back alike, a stamp that the receiver has passed is still refused" {
@@ -169,8 +170,10 @@ test "max-offset sets how far a clock may be off, and how far ahead a stamp may 
     == "1@61 refused too_far_ahead(51)"
 }
 
-test "ceiling-lead sets where a restarted node goes on from" {
-  expect stamps("set ceiling-lead 3s; 1s local a; 1s restart a; 2s local a") == "0:1000#0 0:4001#0"
+test "ceiling-lead sets where a restarted node goes on from, up to max-offset" {
+  steps = "set ceiling-lead 3s; 1s local a; 1s restart a; 2s local a"
+  expect stamps("{steps}; set max-offset 4s") == "0:1000#0 0:4001#0"
+  expect stamps("{steps}; set max-offset 2s") == "0:1000#0 0:3001#0"
 }
 
 test "with true clocks, a restarted node's message is accepted" (
