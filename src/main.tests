@@ -247,3 +247,35 @@ test "a tight max-offset doesn't get a restarted node's message refused" with sc
     3 stamped, 0 refused, 0 lost. Wall clocks alone would show 0 messages received before being sent.
     """)
 }
+
+test "a lone carriage return ends a line, and its comment" with scenarios {
+  expect_history(
+    "nodes a b # two nodes\r1s send a b\r\n2s local b\r",
+    """
+      History, in stamp order
+      STAMP    NODE   WALL   TRUE  EVENT
+      1.000#0  a     1.000  1.000  send m1 to b
+      1.005#0  b     1.005  1.005  receive m1 from a, stamped 1.000#0
+      2.000#0  b     2.000  2.000  local event
+
+      Refusals and faults, in the order they happened
+      TRUE  NODE  INCIDENT
+
+      3 stamped, 0 refused, 0 lost. Wall clocks alone would show 0 messages received before being sent.
+      """,
+  )
+}
+
+fn expect_mistake(input: Str, message: Str) {
+  with_tool(() => {
+    expect run_command("", input: input)
+      == CommandResult { exit_code: 1, stderr: "causal: {message}\n" }
+  })
+}
+
+test "a carriage return is one line end in an error, with or without a line feed" with scenarios {
+  expect_mistake(
+    "nodes a b\r\n\r1s local a\r2s local c\n",
+    "line 4: no earlier 'nodes' line names 'c'",
+  )
+}
