@@ -72,3 +72,32 @@ test complaint {
 }
 
 expect parse("# nothing\n") fails NoNodes {}
+
+table LineEnd | text: Str {
+  feed        | "\n"
+  both        | "\r\n"
+  lone        | "\r"
+}
+
+table Line  | text: Str {
+  empty     | ""
+  comment   | "# 1s wait"
+  step      | "1s wait"
+  commented | "1s wait # 2s wait"
+}
+
+test "every line is read and counted, however it ends" (
+  lines: List<(LineEnd, Line)>,
+  last: LineEnd,
+) {
+  var text = "nodes a", line_count = 1
+  for (end, line) in lines + [(last, Line.empty)] {
+    // After a carriage return, a line feed is only the rest of the same line end.
+    if not (text.ends_with("\r") and end == :feed) { line_count += 1 }
+    text.add("{end.text}{line.text}")
+  }
+
+  expect parse(text).names == ["a"]
+  expect parse(text).steps.size == lines.count(((_, line)) => line is :step | :commented)
+  expect parse("{text}mistake") fails BadLine(bad) and bad.line_number == line_count
+}
