@@ -45,6 +45,7 @@ bad command line or unreadable input, 3 if output was lost, and 141 if a pipe's 
 ## Scenarios
 `nodes a b c` names the nodes, before any step that uses them, and `#` begins a comment. A step is a
 time, such as `0s`, `250ms` or `1h30m`, and then one of the following. Steps may come in any order.
+A line ends with LF, CR LF or a lone CR.
 A run ends when its last step is done and its last message has arrived.
 
 | Step | What happens |

@@ -106,7 +106,8 @@ fn Parser.add_line(edit self, line: [u8]) {
 pub fn parse(input: [u8]) -> Scenario {
   var parser = Parser {}, line_number = 0
   without_byte_order_mark = input.strip_prefix("\u{feff}") else input
-  for line in without_byte_order_mark.split('\n') {
+  with_line_feeds = without_byte_order_mark.replace("\r\n", "\n").replace("\r", "\n")
+  for line in with_line_feeds.split('\n') {
     line_number += 1
     parser.add_line(line) catch problem { fail BadLine { line_number, message: problem.message } }
   }
