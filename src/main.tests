@@ -279,3 +279,10 @@ test "a carriage return is one line end in an error, with or without a line feed
     "line 4: no earlier 'nodes' line names 'c'",
   )
 }
+
+test "a name with a control character is a mistake" with scenarios {
+  expect_mistake(
+    "nodes a café\nnodes a\u{1}\n1s local a\n",
+    "line 2: the name 'a\\x01' has a control character",
+  )
+}
