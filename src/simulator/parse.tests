@@ -101,3 +101,20 @@ test "every line is read and counted, however it ends" (
   expect parse(text).steps.size == lines.count(((_, line)) => line is :step | :commented)
   expect parse("{text}mistake") fails BadLine(bad) and bad.line_number == line_count
 }
+
+test "a name may have any character but a control, anywhere in it" {
+  // These are all the controls and their neighbors, and some characters that look like others.
+  code = each(List.filled_by(0x180, n => Int(n)) + [0x430, 0x200b, 0x2028, 0x202e, 0xfeff, 0x1f600])
+  char = Char.of(u32(code)) else panic("none is a surrogate")
+  name = each("{char}xy", "x{char}y", "xy{char}")
+  if char is ' ' | '\t' | '\u{c}' {
+    expect parse("nodes a {name}").names == ["a"] + name.words().map(word => "{word}")
+  } else if char is '\n' | '\r' | '#' {
+    return  // These end the line's words, as the test above shows.
+  } else if code < 0x20 or 0x7f <= code < 0xa0 {
+    expect complaint("nodes c {name}") == "2: the name '{name}' has a control character"
+    expect complaint("1s local {name}").starts_with("2: ")
+  } else {
+    expect parse("nodes a {name}\n1s local {name}").names == ["a", name]
+  }
+}
