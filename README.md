@@ -48,6 +48,9 @@ time, such as `0s`, `250ms` or `1h30m`, and then one of the following. Steps may
 A line ends with LF, CR LF or a lone CR.
 A run ends when its last step is done and its last message has arrived.
 
+A name is any word with no control character (U+0000 to U+001F, or U+007F to U+009F). Look-alikes,
+such as a Latin and a Cyrillic `a`, or names that differ by a zero-width space, aren't detected.
+
 | Step | What happens |
 |-|-|
 | `local a` | a stamps an event of its own |

@@ -68,7 +68,13 @@ fn Parser.action(self, words: [Str]) -> Action {
   }
 }
 
+fn is_control(char: Char) -> Bool { char is '\u{0}'..='\u{1f}' | '\u{7f}'..='\u{9f}' }
+
 fn Parser.add_node(edit self, name: Str) {
+  if name.chars.any(is_control) {
+    fail Problem { message: "the name '{name}' has a control character" }
+  }
+
   if @ids.has(name) {
     fail Problem { message: "there's already a node named '{name}'" }
   }
