@@ -1,31 +1,10 @@
 # Notes
 
 ## Open questions
-SPEC.md leaves these open. Each has the answer that the program follows today.
-
-- **Is a mended clock good at once?** Not if it had drifted. To the node, being set right looks like
-  a jump, so it can be isolated until its neighbors answer again, which a cut or a slow link delays.
-  That's an exception to rule 5, made because trusting such a jump would break rule 4.
-- **Who are "most"?** More than half of all a node's neighbors, which are all the other nodes. A tie
-  isn't most, and a neighbor that was never heard doesn't count against it. So when two nodes, or
-  two equal halves, disagree, all of them stop: nothing tells them which side is right.
-- **Does evidence grow old?** No. A neighbor's answer stands until it answers a later probe, or
-  until the node restarts, so that a runaway node isn't freed by losing its network. The price is
-  that a good node is stopped if most of its neighbors had bad clocks when it last heard each, even
-  if only one was bad at a time. That's an exception to rule 5, and lasts until it hears again.
-- **Should a slow link free a runaway?** It does, if the round trip is long enough to explain the
-  difference, since a vague new answer replaces an exact old one. Keeping the old one would leave a
-  good node stopped after its neighbors' clocks were mended, for as long as the link was slow.
 - **Should the ceiling's lead stop short of `max-offset`?** It doesn't. Each restart goes on from
   1 ms past the ceiling, so when the lead is all of `max-offset`, a healthy node's next stamp can be
   1 ms too far ahead. Any delay usually hides that. But its message is refused if it arrives in the
   millisecond in which the ceiling was saved, or just after, at a clock that's a little slow.
-- **How far in the future is too far?** More than `max-offset` past the receiver's wall clock. It
-  isn't measured from the receiver's last stamp, or a chain of messages could walk it ever further.
-  So if every clock is set back an hour, messages are refused for an hour, even those with stamps
-  that the receiver has already passed. Accepting just those would keep such a cluster talking.
-- **Where does a refusal go in an ordered history?** It has no stamp, so refusals follow the stamped
-  events in a list of their own, in the order in which they happened.
 
 ## Rules that must always hold
 1. An accepted message's receipt is stamped later than its sending.
@@ -34,7 +13,7 @@ SPEC.md leaves these open. Each has the answer that the program follows today.
 4. No node stamps while more of its neighbors disagree with its clock than agree, by their latest
    answers since it started. A neighbor that hasn't answered does neither.
 5. A good clock is never isolated by a slow network, or by a minority of bad clocks, apart from the
-   two exceptions above.
+   two exceptions that the owner has decided on, below.
 6. Stamps stay near wall time: never behind the node's wall clock, and never pushed more than
    `max-offset` (and one millisecond, if a counter is full) ahead of it by a message.
 7. The history shows every stamp, in order, and every refusal. No message vanishes without a line.
@@ -73,3 +52,22 @@ SPEC.md leaves these open. Each has the answer that the program follows today.
 - If a setting is given twice, the last one holds for the whole run.
 - A node times its startup wait by its own clock. If that has stopped, it waits until it's answered.
 - The end of a startup wait is listed when it's next noticed, at the node's next event or probe.
+
+The owner has decided these:
+- "Most" is more than half of all a node's neighbors, which are all the other nodes. A tie isn't
+  most, and a neighbor that was never heard doesn't count against it. So when two nodes, or two
+  equal halves, disagree, all of them stop: nothing tells them which side is right.
+- A clock that had drifted isn't good as soon as it's mended. To the node, being set right looks
+  like a jump, so it can be isolated until its neighbors answer again, which a cut or a slow link
+  delays. That's an exception to rule 5, made because trusting such a jump would break rule 4.
+- Evidence doesn't grow old. A neighbor's answer stands until it answers a later probe, or until the
+  node restarts. So a good node is isolated if most of its neighbors had bad clocks when it last
+  heard each, even if only one was bad at a time. That's the other exception to rule 5, and lasts
+  until it hears again.
+- A slow link can hide an error that's no larger than its round trip, and so free a runaway, since a
+  vague new answer replaces an exact old one.
+- A stamp is too far in the future if it's more than `max-offset` past the receiver's wall clock,
+  even if the receiver's own stamps have passed it. So if every clock is set back an hour, messages
+  are refused for an hour.
+- A refusal has no stamp, so refusals follow the stamped events in a list of their own, in the order
+  in which they happened.

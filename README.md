@@ -45,11 +45,11 @@ bad command line or unreadable input, 3 if output was lost, and 141 if a pipe's 
 ## Scenarios
 `nodes a b c` names the nodes, before any step that uses them, and `#` begins a comment. A step is a
 time, such as `0s`, `250ms` or `1h30m`, and then one of the following. Steps may come in any order.
-A line ends with LF, CR LF or a lone CR.
 A run ends when its last step is done and its last message has arrived.
 
-A name is any word with no control character (U+0000 to U+001F, or U+007F to U+009F). Look-alikes,
-such as a Latin and a Cyrillic `a`, or names that differ by a zero-width space, aren't detected.
+A line ends with LF, CR LF or a lone CR. A name is any word with no control character (U+0000 to
+U+001F, or U+007F to U+009F). Look-alikes, such as a Latin and a Cyrillic `a`, or names that differ
+by a zero-width space, aren't detected.
 
 | Step | What happens |
 |-|-|
@@ -127,16 +127,16 @@ uptime since it was read:
   share a place.
 
 **Only tested:** that each step is carried out at its time; that nothing but an answer or a fault
-changes who agrees with a node; that probes go out on time and are
-answered, and so that a runaway is noticed at all; what a drifting clock reads; that packets arrive
-when they're due, as they were sent; which reason a refusal gives; that the history that's handed
-over is whole, with every refusal and loss, so that no message vanishes; and reading and printing.
+changes who agrees with a node; that probes go out on time and are answered, and so that a runaway
+is noticed at all; what a drifting clock reads; that packets arrive when they're due, as they were
+sent; which reason a refusal gives; that the history that's handed over is whole, with every refusal
+and loss, so that no message vanishes; and reading and printing.
 
 Besides examples, the tests run generated storms of faults, on 1 to 12 nodes with varied settings. A
 storm's whole history has to equal a plain model's, and its printed lines are read back. Judged by
 true time, runaways that can reach a good majority have to be stopped, an isolated one has to stay
-stopped, a bad minority mustn't
-isolate the others or drag their stamps away, and every node has to rejoin once all is mended.
+stopped, a bad minority mustn't isolate the others or drag their stamps away, and every node has to
+rejoin once all is mended.
 
 **Checked at run time:** arithmetic overflow and indexes. The proofs are about calls that return,
 and don't show that a run ends. A simulated disk write either happens whole or fails, and nodes

@@ -117,7 +117,7 @@ test "a good node that hears only a bad one is held back until another agrees" {
       + "0@5010 trusted"
 }
 
-// The next five tests show today's answers to open questions in NOTES.md, and change with them.
+// The next five tests show limits that README.md and NOTES.md give, and change with them.
 
 test "clocks that go bad in turn isolate a good one until it hears that the first was mended" {
   steps = "0s delay c a 300ms; 900ms clock c +1h; 1100ms clock c 0s; 1900ms clock b -1h; 3s wait"
