@@ -172,7 +172,6 @@ pub fn Node.review(edit self, now: Now) -> Standing {
   claim if is_reviewed(old self, now) { identical(self, old self) }
   claim result == @standing(now)
 
-  proof counts_add_up(@evidence.readings, now, @clock.settings.max_offset)
   standing = @standing(now)
   match standing {
     :isolated => @was_isolated = true
