@@ -151,13 +151,16 @@ pub fn Node.standing(self, now: Now) -> Standing {
   half = @evidence.readings.size / 2
   if against > half { return :isolated }
 
+  // This is the usual case, and it saves counting the readings again.
+  must_wait = @was_isolated or now.uptime < @clock.settings.startup_wait
+  if against == 0 and not must_wait { return :trusted }
+
   unheard = @evidence.unheard()
   agreeing = @evidence.readings.size - against - unheard
   if against > agreeing { return :starting }
 
   // Those who haven't answered yet could still make a majority against it.
   is_undecided = against + unheard > half
-  must_wait = @was_isolated or now.uptime < @clock.settings.startup_wait
   if is_undecided and must_wait { :starting } else { :trusted }
 }
 

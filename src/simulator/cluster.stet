@@ -122,8 +122,7 @@ spec fn has_reviewed(cluster: Cluster, node: NodeId) -> Bool {
 }
 
 // Has a node review its standing, and lists any change in the history.
-fn Cluster.review(edit self, node: NodeId) {
-  now = @now(node)
+fn Cluster.review(edit self, node: NodeId, now: Now) {
   standing = @members[node].machine.review(now) else return
   if @members[node].noted_standing == standing { return }
   running = @members[node].machine.node else panic("it has a standing")
@@ -151,8 +150,8 @@ fn Cluster.stamp(edit self, node: NodeId, event: Event) -> Stamp? {
       and refused == event
   }
 
-  @review(node)
   now = @now(node)
+  @review(node, now)
   received: Stamp? = if event is :receipt(_, sent, _) { sent } else { none }
   stamp = @members[node].machine.stamp(now, received) catch refusal {
     @note(node, :refused(event, refusal))
@@ -176,8 +175,8 @@ fn Cluster.send(edit self, kind: Kind, from: NodeId, to: NodeId) {
 }
 
 fn Cluster.probe_neighbors(edit self, node: NodeId) {
-  @review(node)
   now = @now(node)
+  @review(node, now)
   probe = @members[node].machine.probe(now) else return
   for peer in 0..@members.size {
     // The history leaves out probes, even lost ones.
@@ -228,7 +227,7 @@ fn Cluster.deliver(edit self, delivery: Delivery<Packet>) {
     }
     :answer(heard) => {
       @members[node].machine.hear(now, neighbor_number(node, delivery.from), heard)
-      @review(node)
+      @review(node, now)
     }
   }
 }
@@ -285,7 +284,7 @@ fn Cluster.inject(edit self, node: NodeId, fault: Fault) {
     :set_delay(to, delay) => @network.set_delay(node, to, delay)
   }
 
-  @review(node)
+  @review(node, @now(node))
 }
 
 fn Cluster.act(edit self, action: Action) {
