@@ -13,14 +13,14 @@ import ./scenario { Action, Fault, Interval, Scenario }
 
 type Packet = message(Message, sent: Stamp, sender_wall: Millis) | probe(Probe) | answer(Answer)
 
-data Member {
+data Server {
   machine: Machine,
   clock: HardwareClock = HardwareClock(),
   noted_standing: Standing? = :trusted,  // What the history last said. It's none after a restart.
 }
 
 type Cluster {
-  members: List<Member>,
+  servers: List<Server>,
   network: Network<Packet>,
   probe_every: Interval,
   next_probes: Millis,
@@ -31,21 +31,21 @@ type Cluster {
   settings: ProofOnly<Settings>,
 }
   // Every machine follows the scenario's settings, and has a place for each of the others.
-  claim every member in @members {
-    member.machine.settings == @settings and member.machine.neighbors == @members.size - 1
+  claim every server in @servers {
+    server.machine.settings == @settings and server.machine.neighbors == @servers.size - 1
   }
 
   claim every method {
-    @settings == old @settings and @members.size == old @members.size
+    @settings == old @settings and @servers.size == old @servers.size
   }
 
   // The history has just the stamps that each machine has issued, in the order it issued them.
-  claim every node, member in @members {
-    stamps_of(@history.entries, node) == member.machine.issued
+  claim every node, server in @servers {
+    stamps_of(@history.entries, node) == server.machine.issued
   }
 
   claim every entry in @history.entries {
-    entry.node < @members.size and is_sound(entry, @settings)
+    entry.node < @servers.size and is_sound(entry, @settings)
   }
 
   // Each message, on its way or received, carries the stamp that the history gives its sending.
@@ -92,17 +92,17 @@ pub proof fn neighbors_have_their_own_places(size: Size, node: NodeId, a: NodeId
 
 // Returns a cluster whose nodes are up, and have just found that their clocks agree.
 fn Cluster.new(scenario: Scenario) -> Cluster {
-  claim result.settings == scenario.settings and result.members.size == scenario.names.size
+  claim result.settings == scenario.settings and result.servers.size == scenario.names.size
 
   size = scenario.names.size
-  var member = Member { machine: Machine(scenario.settings, size - 1) }
-  member.machine.boot()
-  now = member.clock.now(0)
-  probe = member.machine.probe(now) else panic("it has just booted")
-  for neighbor in 0..size - 1 { member.machine.hear(now, neighbor, answer(probe, now)) }
+  var server = Server { machine: Machine(scenario.settings, size - 1) }
+  server.machine.boot()
+  now = server.clock.now(0)
+  probe = server.machine.probe(now) else panic("it has just booted")
+  for neighbor in 0..size - 1 { server.machine.hear(now, neighbor, answer(probe, now)) }
 
   Cluster {
-    members: List.filled(size, member),
+    servers: List.filled(size, server),
     network: Network.new<Packet>(size, scenario.delay),
     probe_every: scenario.probe_every,
     next_probes: scenario.probe_every,
@@ -110,7 +110,7 @@ fn Cluster.new(scenario: Scenario) -> Cluster {
   }
 }
 
-fn Cluster.now(self, node: NodeId) -> Now { @members[node].clock.now(@time) }
+fn Cluster.now(self, node: NodeId) -> Now { @servers[node].clock.now(@time) }
 
 fn Cluster.note(edit self, node: NodeId, incident: Incident) {
   @history.notes.push(Note { time: @time, node, incident })
@@ -118,16 +118,16 @@ fn Cluster.note(edit self, node: NodeId, incident: Incident) {
 
 // Whether a node, if it's up, has taken note of how it stands at this moment.
 spec fn has_reviewed(cluster: Cluster, node: NodeId) -> Bool {
-  cluster.members[node].machine.node is not some(running) or is_reviewed(running, cluster.now(node))
+  cluster.servers[node].machine.node is not some(running) or is_reviewed(running, cluster.now(node))
 }
 
 // Has a node review its standing, and lists any change in the history.
 fn Cluster.review(edit self, node: NodeId, now: Now) {
-  standing = @members[node].machine.review(now) else return
-  if @members[node].noted_standing == standing { return }
-  running = @members[node].machine.node else panic("it has a standing")
+  standing = @servers[node].machine.review(now) else return
+  if @servers[node].noted_standing == standing { return }
+  running = @servers[node].machine.node else panic("it has a standing")
   against = running.against(now)
-  @members[node].noted_standing = standing
+  @servers[node].noted_standing = standing
   @note(node, :became(standing, against))
 }
 
@@ -135,7 +135,7 @@ fn Cluster.review(edit self, node: NodeId, now: Now) {
 fn Cluster.stamp(edit self, node: NodeId, event: Event) -> Stamp? {
   proved require has_its_cause(event, @history.entries)
 
-  claim if old @members[node].machine.node is some(was) and result is not none {
+  claim if old @servers[node].machine.node is some(was) and result is not none {
     may_stamp(was, @now(node))
   }
 
@@ -153,7 +153,7 @@ fn Cluster.stamp(edit self, node: NodeId, event: Event) -> Stamp? {
   now = @now(node)
   @review(node, now)
   received: Stamp? = if event is :receipt(_, sent, _) { sent } else { none }
-  stamp = @members[node].machine.stamp(now, received) catch refusal {
+  stamp = @servers[node].machine.stamp(now, received) catch refusal {
     @note(node, :refused(event, refusal))
     return none
   }
@@ -177,8 +177,8 @@ fn Cluster.send(edit self, kind: Kind, from: NodeId, to: NodeId) {
 fn Cluster.probe_neighbors(edit self, node: NodeId) {
   now = @now(node)
   @review(node, now)
-  probe = @members[node].machine.probe(now) else return
-  for peer in 0..@members.size {
+  probe = @servers[node].machine.probe(now) else return
+  for peer in 0..@servers.size {
     // The history leaves out probes, even lost ones.
     if peer != node { _ = @network.send(@time, node, peer, :probe(probe)) }
   }
@@ -188,13 +188,13 @@ fn Cluster.deliver(edit self, delivery: Delivery<Packet>) {
   proved require is_genuine(delivery.packet, @history.entries)
 
   // A crashed node answers no probe, and an answer is kept in the place of the node that gave it.
-  spec receiver = old @members[delivery.to].machine.node
+  spec receiver = old @servers[delivery.to].machine.node
   spec place = neighbor_number(delivery.to, delivery.from)
   claim if delivery.packet is :probe(_) and receiver is none { identical(self, old self) }
   claim if delivery.packet is :answer(heard)
       and receiver is some(was)
       and is_news(was, place, heard) {
-    @members[delivery.to].machine.node is some(after)
+    @servers[delivery.to].machine.node is some(after)
       and has_kept(was, after, @now(delivery.to), place, heard)
   }
 
@@ -222,11 +222,11 @@ fn Cluster.deliver(edit self, delivery: Delivery<Packet>) {
         @send(:reply(message.number), node, message.from)
       }
     }
-    :probe(probe) => if @members[node].machine.node is not none {
+    :probe(probe) => if @servers[node].machine.node is not none {
       _ = @network.send(@time, node, delivery.from, :answer(answer(probe, now)))
     }
     :answer(heard) => {
-      @members[node].machine.hear(now, neighbor_number(node, delivery.from), heard)
+      @servers[node].machine.hear(now, neighbor_number(node, delivery.from), heard)
       @review(node, now)
     }
   }
@@ -243,28 +243,28 @@ fn Cluster.advance(edit self, deadline: Millis) -> Bool {
   if @next_probes > deadline { return false }
   @time = @next_probes
   @next_probes += @probe_every
-  for node in 0..@members.size { @probe_neighbors(node) }
+  for node in 0..@servers.size { @probe_neighbors(node) }
   true
 }
 
 fn Cluster.set_cut(edit self, node: NodeId, peer: NodeId?, is_cut: Bool) {
   if peer is some(other) { return @network.set_cut(node, other, is_cut) }
-  for other in 0..@members.size { @network.set_cut(node, other, is_cut) }
+  for other in 0..@servers.size { @network.set_cut(node, other, is_cut) }
 }
 
 spec fn has_just_started(cluster: Cluster, node: NodeId) -> Bool {
   cluster.now(node).uptime == 0
-    and cluster.members[node].machine.node is some(running)
-    and has_heard_nobody(running, cluster.members.size - 1)
+    and cluster.servers[node].machine.node is some(running)
+    and has_heard_nobody(running, cluster.servers.size - 1)
 }
 
 fn Cluster.restart(edit self, node: NodeId) {
   claim has_just_started(self, node)
 
-  edit member = @members[node]
-  member.clock.reboot(@time)
-  member.machine.boot()
-  member.noted_standing = none
+  edit server = @servers[node]
+  server.clock.reboot(@time)
+  server.machine.boot()
+  server.noted_standing = none
   @probe_neighbors(node)
 }
 
@@ -273,12 +273,12 @@ fn Cluster.inject(edit self, node: NodeId, fault: Fault) {
 
   @note(node, :fault(fault))
   match fault {
-    :set_clock(offset) => @members[node].clock.set_offset(@time, offset)
-    :set_drift(drift) => @members[node].clock.set_drift(@time, drift)
-    :crash => @members[node].machine.crash()
+    :set_clock(offset) => @servers[node].clock.set_offset(@time, offset)
+    :set_drift(drift) => @servers[node].clock.set_drift(@time, drift)
+    :crash => @servers[node].machine.crash()
     :restart => @restart(node)
-    :break_disk => @members[node].machine.break_disk()
-    :mend_disk => @members[node].machine.mend_disk()
+    :break_disk => @servers[node].machine.break_disk()
+    :mend_disk => @servers[node].machine.mend_disk()
     :cut(peer) => @set_cut(node, peer, true)
     :heal(peer) => @set_cut(node, peer, false)
     :set_delay(to, delay) => @network.set_delay(node, to, delay)
@@ -288,7 +288,7 @@ fn Cluster.inject(edit self, node: NodeId, fault: Fault) {
 }
 
 fn Cluster.act(edit self, action: Action) {
-  claim if action is :fault(node, :crash) { @members[node].machine.node is none }
+  claim if action is :fault(node, :crash) { @servers[node].machine.node is none }
   claim if action is :fault(node, _) { has_reviewed(self, node) }
 
   // A restart begins the startup wait afresh, even on a node that was up.
