@@ -51,21 +51,34 @@ pub fn Reading.disagrees(self, now: Now, max_offset: Millis) -> Bool {
   now.wall < earliest - max_offset or now.wall > latest + max_offset
 }
 
-// It has one place for each neighbor, so nobody can be counted twice.
-pub type Evidence { pub readonly readings: List<Reading?> }
+// Each list has one place for each node, so nobody can be counted twice.
+pub type Evidence {
+  pub readonly is_neighbor: List<Bool>,
+  pub readonly neighbors: Size,
+  pub readonly readings: List<Reading?>,
+}
+  claim @is_neighbor.size == @readings.size and @neighbors == @is_neighbor.count(flag => flag)
   claim every method { @readings.size == old @readings.size }
 
-pub fn Evidence.new(neighbors: Size) -> Evidence {
-  claim result.readings.size == neighbors and every held in result.readings { held is none }
+  // Only a neighbor's clock counts.
+  claim every peer, held in @readings { held is none or @is_neighbor[peer] }
 
-  Evidence { readings: List.filled(neighbors, none) }
+pub fn Evidence.new(is_neighbor: [Bool]) -> Evidence {
+  claim result.is_neighbor == is_neighbor and every held in result.readings { held is none }
+
+  Evidence {
+    is_neighbor,
+    neighbors: is_neighbor.count(flag => flag),
+    readings: List.filled(is_neighbor.size, none),
+  }
 }
 
 // Keeps the answer to the latest probe, even if answers arrive out of order. Probes are compared by
 // number, since a clock that has stopped sends them all at the same uptime.
-pub fn Evidence.record(edit self, neighbor: Size, reading: Reading) {
-  if @readings[neighbor] is some(held) and held.probe_number > reading.probe_number { return }
-  @readings[neighbor] = reading
+pub fn Evidence.record(edit self, peer: Size, reading: Reading) {
+  if not @is_neighbor[peer] { return }
+  if @readings[peer] is some(held) and held.probe_number > reading.probe_number { return }
+  @readings[peer] = reading
 }
 
 pub fn Evidence.against(self, now: Now, max_offset: Millis) -> Int {
@@ -74,14 +87,12 @@ pub fn Evidence.against(self, now: Now, max_offset: Millis) -> Int {
   @readings.count(held => held is some(reading) and reading.disagrees(now, max_offset))
 }
 
-pub fn Evidence.unheard(self) -> Int { @readings.count(held => held is none) }
+pub fn Evidence.unheard(self) -> Int { @neighbors - @readings.count(held => held is not none) }
 
-// Each neighbor agrees, disagrees or is unheard.
+// Each neighbor that has been heard either agrees or disagrees.
 pub proof fn counts_add_up(readings: [Reading?], now: Now, max_offset: Int) {
-  claim readings.size
-    == count_for(readings, now, max_offset)
-      + count_against(readings, now, max_offset)
-      + readings.count(held => held is none)
+  claim readings.count(held => held is not none)
+    == count_for(readings, now, max_offset) + count_against(readings, now, max_offset)
 
   if readings.size > 0 {
     counts_add_up(readings[..readings.size - 1], now, max_offset)

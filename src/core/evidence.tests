@@ -11,14 +11,14 @@ test disagrees_with {
 }
 
 test "a neighbor counts once, however often it answers" {
-  var evidence = Evidence(3)
+  var evidence = Evidence([true, true, true])
   for _ in 0..5 { evidence.record(1, reading) }
   expect evidence.against(Now { wall: 0, uptime: 100 }, 500) == 1
   expect evidence.unheard() == 2
 }
 
 test "a late answer doesn't replace a newer one" {
-  var evidence = Evidence(1)
+  var evidence = Evidence([true])
   evidence.record(0, reading)
   evidence.record(0, Reading { probe_number: 1, asked_at: each(5, 10), answered_at: 30, wall: 0 })
   expect evidence.readings[0] == reading
@@ -26,4 +26,11 @@ test "a late answer doesn't replace a newer one" {
   newer = Reading { probe_number: 3, asked_at: 40, answered_at: 50, wall: 0 }
   evidence.record(0, newer)
   expect evidence.readings[0] == newer
+}
+
+test "a node that isn't a neighbor is neither counted nor waited for" {
+  var evidence = Evidence([true, false])
+  evidence.record(1, reading)
+  expect evidence.against(Now { wall: 0, uptime: 100 }, 500) == 0
+  expect evidence.unheard() == 1
 }

@@ -9,7 +9,7 @@ pub proof fn a_minority_cannot_isolate(node: Node, now: Now, read_at: [Int], is_
   spec max_offset = node.clock.settings.max_offset
 
   require read_at.size == readings.size and is_bad.size == readings.size
-  require 2 * is_bad.count(flag => flag) < readings.size + 1
+  require 2 * is_bad.count(flag => flag) < node.evidence.neighbors + 1
   require every neighbor, held in readings {
     if held is some(reading) and not is_bad[neighbor] {
       reading.asked_at <= read_at[neighbor] <= reading.answered_at
@@ -29,7 +29,7 @@ pub proof fn a_runaway_is_isolated(node: Node, now: Now, read_at: [Int], is_far:
   spec max_offset = node.clock.settings.max_offset
 
   require read_at.size == readings.size and is_far.size == readings.size
-  require 2 * is_far.count(flag => flag) > readings.size
+  require 2 * is_far.count(flag => flag) > node.evidence.neighbors
   require every neighbor, held in readings {
     if is_far[neighbor] {
       held is some(reading)

@@ -29,7 +29,7 @@ pub type Node {
   pub readonly evidence: Evidence,
   pub readonly was_isolated: Bool,  // It has been isolated, in any boot, and not trusted since.
 }
-  // It keeps one place for each neighbor, and only an answer changes what's in them.
+  // It keeps one place for each node, and only an answer changes what's in them.
   claim every method {
     @boot == old @boot and @evidence.readings.size == old @evidence.readings.size
   }
@@ -37,23 +37,24 @@ pub type Node {
   claim every method { @probes >= old @probes }
   claim every method except [review] { @was_isolated == old @was_isolated }
 
-pub spec fn has_heard_nobody(node: Node, neighbors: Int) -> Bool {
-  node.evidence.readings.size == neighbors and every held in node.evidence.readings { held is none }
+pub spec fn has_heard_nobody(node: Node) -> Bool {
+  every held in node.evidence.readings { held is none }
 }
 
 // `boot` has to differ each time that this node starts. `ceiling` and `was_isolated` are what's on
 // its disk.
 pub fn Node.start(
   settings: Settings,
-  neighbors: Size,
+  is_neighbor: [Bool],
   boot: Int,
   ceiling: Millis,
   was_isolated: Bool,
 ) -> Node {
-  claim result.boot == boot and has_heard_nobody(result, neighbors)
+  claim result.boot == boot and has_heard_nobody(result)
+  claim result.evidence.is_neighbor == is_neighbor
 
   clock = HybridClock.resume(settings, ceiling)
-  Node { boot, clock, evidence: Evidence(neighbors), was_isolated }
+  Node { boot, clock, evidence: Evidence(is_neighbor), was_isolated }
 }
 
 pub fn Node.probe(edit self, now: Now) -> Probe {
@@ -70,9 +71,10 @@ pub fn answer(probe: Probe, now: Now) -> Answer {
   Answer { probe, wall: now.wall }
 }
 
-// Whether an answer is to a probe from this boot, and the neighbor hasn't answered a later one.
+// Whether an answer is to a probe from this boot, by a neighbor that hasn't answered a later one.
 pub spec fn is_news(node: Node, neighbor: Int, answer: Answer) -> Bool {
   answer.probe.boot == node.boot
+    and node.evidence.is_neighbor.get(neighbor) == true
     and (node.evidence.readings.get(neighbor) is not some(some(held))
       or held.probe_number <= answer.probe.number)
 }
@@ -117,7 +119,7 @@ pub fn Node.against(self, now: Now) -> Int { @evidence.against(now, @clock.setti
 pub spec fn is_outvoted(node: Node, now: Now) -> Bool {
   readings = node.evidence.readings
   against = count_against(readings, now, node.clock.settings.max_offset)
-  against > readings.size - against
+  against > node.evidence.neighbors - against
 }
 
 // Whether more of its neighbors disagree with it than agree. One that's unheard does neither.
@@ -130,7 +132,7 @@ pub spec fn is_doubted(node: Node, now: Now) -> Bool {
 // Whether at least half of all its neighbors agree with it.
 pub spec fn is_backed(node: Node, now: Now) -> Bool {
   readings = node.evidence.readings
-  2 * count_for(readings, now, node.clock.settings.max_offset) >= readings.size
+  2 * count_for(readings, now, node.clock.settings.max_offset) >= node.evidence.neighbors
 }
 
 // It waits to be backed until its startup wait is over, or with no limit if it was isolated.
@@ -148,7 +150,7 @@ pub fn Node.standing(self, now: Now) -> Standing {
 
   proof counts_add_up(@evidence.readings, now, @clock.settings.max_offset)
   against = @against(now)
-  half = @evidence.readings.size / 2
+  half = @evidence.neighbors / 2
   if against > half { return :isolated }
 
   // This is the usual case, and it saves counting the readings again.
@@ -156,7 +158,7 @@ pub fn Node.standing(self, now: Now) -> Standing {
   if against == 0 and not must_wait { return :trusted }
 
   unheard = @evidence.unheard()
-  agreeing = @evidence.readings.size - against - unheard
+  agreeing = @evidence.neighbors - against - unheard
   if against > agreeing { return :starting }
 
   // Those who haven't answered yet could still make a majority against it.

@@ -4,7 +4,8 @@ const soon = Now { wall: 10_000, uptime: 10 }
 
 // A node that has just heard these offsets from its neighbors. A silent neighbor's is none.
 fn hearing(offsets: [Int?]) -> Node {
-  var node = Node.start(Settings {}, offsets.size, 1, no_ceiling, was_isolated: false)
+  is_neighbor = List.filled(offsets.size, true)
+  var node = Node.start(Settings {}, is_neighbor, 1, no_ceiling, was_isolated: false)
   for neighbor, heard in offsets {
     offset = heard else continue
     probe = node.probe(soon)
@@ -67,7 +68,7 @@ test "a jump isolates a node at once and for as long as it lasts, and leaves no 
 test "an answer to a probe from before a restart is ignored" {
   var earlier = hearing([none])
   stale = answer(earlier.probe(soon), soon)
-  var node = Node.start(Settings {}, 1, 2, no_ceiling, was_isolated: false)
+  var node = Node.start(Settings {}, [true], 2, no_ceiling, was_isolated: false)
   node.hear(soon, 0, stale)
   expect node.evidence.unheard() == 1
 }

@@ -15,7 +15,7 @@ type Packet = message(Message, sent: Stamp, sender_wall: Millis) | probe(Probe) 
 
 data Server {
   machine: Machine,
-  clock: HardwareClock = HardwareClock(),
+  clock: HardwareClock,
   noted_standing: Standing? = :trusted,  // What the history last said. It's none after a restart.
 }
 
@@ -30,9 +30,9 @@ type Cluster {
   history: History = History {},
   settings: ProofOnly<Settings>,
 }
-  // Every machine follows the scenario's settings, and has a place for each of the others.
+  // Every machine follows the scenario's settings, and has a place for each node.
   claim every server in @servers {
-    server.machine.settings == @settings and server.machine.neighbors == @servers.size - 1
+    server.machine.settings == @settings and server.machine.is_neighbor.size == @servers.size
   }
 
   claim every method {
@@ -77,32 +77,24 @@ pub spec fn is_sound(entry: Entry, settings: Settings) -> Bool {
       or (sent < entry.stamp and sent.time - entry.wall <= settings.max_offset))
 }
 
-// A node numbers its neighbors from 0, leaving itself out.
-fn neighbor_number(node: NodeId, peer: NodeId) -> Size {
-  if peer > node { peer - 1 } else { peer }
+// Returns a server that's up, and has just found that its neighbors' clocks agree with its own.
+fn Server.new(scenario: Scenario, node: NodeId) -> Server {
+  size = scenario.names.size
+  var machine = Machine(scenario.settings, List.filled_by(size, peer => peer != node))
+  machine.boot()
+  clock = HardwareClock()
+  now = clock.now(0)
+  probe = machine.probe(now) else panic("it has just booted")
+  for peer in 0..size { machine.hear(now, peer, answer(probe, now)) }
+  Server { machine, clock }
 }
 
-// Each of the other nodes has a place among a node's readings, and no two share one.
-pub proof fn neighbors_have_their_own_places(size: Size, node: NodeId, a: NodeId, b: NodeId) {
-  require node < size and a < size and b < size and a != node and b != node
-
-  claim neighbor_number(node, a) < size - 1
-  claim (neighbor_number(node, a) == neighbor_number(node, b)) == (a == b)
-}
-
-// Returns a cluster whose nodes are up, and have just found that their clocks agree.
 fn Cluster.new(scenario: Scenario) -> Cluster {
   claim result.settings == scenario.settings and result.servers.size == scenario.names.size
 
   size = scenario.names.size
-  var server = Server { machine: Machine(scenario.settings, size - 1) }
-  server.machine.boot()
-  now = server.clock.now(0)
-  probe = server.machine.probe(now) else panic("it has just booted")
-  for neighbor in 0..size - 1 { server.machine.hear(now, neighbor, answer(probe, now)) }
-
   Cluster {
-    servers: List.filled(size, server),
+    servers: List.filled_by(size, node => Server(scenario, node)),
     network: Network.new<Packet>(size, scenario.delay),
     probe_every: scenario.probe_every,
     next_probes: scenario.probe_every,
@@ -126,9 +118,9 @@ fn Cluster.review(edit self, node: NodeId, now: Now) {
   standing = @servers[node].machine.review(now) else return
   if @servers[node].noted_standing == standing { return }
   running = @servers[node].machine.node else panic("it has a standing")
-  against = running.against(now)
+  incident = Incident.became(standing, running.against(now), running.evidence.neighbors)
   @servers[node].noted_standing = standing
-  @note(node, :became(standing, against))
+  @note(node, incident)
 }
 
 // Asks a node to stamp an event, and records the stamp or the refusal.
@@ -180,7 +172,9 @@ fn Cluster.probe_neighbors(edit self, node: NodeId) {
   probe = @servers[node].machine.probe(now) else return
   for peer in 0..@servers.size {
     // The history leaves out probes, even lost ones.
-    if peer != node { _ = @network.send(@time, node, peer, :probe(probe)) }
+    if @servers[node].machine.is_neighbor[peer] {
+      _ = @network.send(@time, node, peer, :probe(probe))
+    }
   }
 }
 
@@ -189,13 +183,12 @@ fn Cluster.deliver(edit self, delivery: Delivery<Packet>) {
 
   // A crashed node answers no probe, and an answer is kept in the place of the node that gave it.
   spec receiver = old @servers[delivery.to].machine.node
-  spec place = neighbor_number(delivery.to, delivery.from)
   claim if delivery.packet is :probe(_) and receiver is none { identical(self, old self) }
   claim if delivery.packet is :answer(heard)
       and receiver is some(was)
-      and is_news(was, place, heard) {
+      and is_news(was, delivery.from, heard) {
     @servers[delivery.to].machine.node is some(after)
-      and has_kept(was, after, @now(delivery.to), place, heard)
+      and has_kept(was, after, @now(delivery.to), delivery.from, heard)
   }
 
   claim if delivery.packet is :answer(_) { has_reviewed(self, delivery.to) }
@@ -226,7 +219,7 @@ fn Cluster.deliver(edit self, delivery: Delivery<Packet>) {
       _ = @network.send(@time, node, delivery.from, :answer(answer(probe, now)))
     }
     :answer(heard) => {
-      @servers[node].machine.hear(now, neighbor_number(node, delivery.from), heard)
+      @servers[node].machine.hear(now, delivery.from, heard)
       @review(node, now)
     }
   }
@@ -255,7 +248,7 @@ fn Cluster.set_cut(edit self, node: NodeId, peer: NodeId?, is_cut: Bool) {
 spec fn has_just_started(cluster: Cluster, node: NodeId) -> Bool {
   cluster.now(node).uptime == 0
     and cluster.servers[node].machine.node is some(running)
-    and has_heard_nobody(running, cluster.servers.size - 1)
+    and has_heard_nobody(running)
 }
 
 fn Cluster.restart(edit self, node: NodeId) {

@@ -18,7 +18,7 @@ fn troubles(steps: Str) -> Text {
     what = match note.incident {
       :refused(_, refusal) => "refused {refusal}"
       :lost(_) => "lost"
-      :became(standing, _) => "{standing}"
+      :became(standing, _, _) => "{standing}"
       :fault(_) => continue
     }
 
@@ -295,7 +295,7 @@ test "a minority of bad clocks can't isolate the others, or drag their stamps aw
   history = run(scenario)
   first_good = minority_size(scenario)
   for note in history.notes {
-    if note.node >= first_good { expect note.incident is not :became(:isolated, _) }
+    if note.node >= first_good { expect note.incident is not :became(:isolated, _, _) }
   }
 
   // A restart goes on from the ceiling, and a millisecond past it.

@@ -18,7 +18,7 @@ pub type Incident =
   | refused(Event, Refusal)
   | lost(Message)
   | fault(Fault)
-  | became(Standing, against: Int)
+  | became(Standing, against: Int, neighbors: Int)
 
 pub data Note { time: Millis, node: NodeId, incident: Incident }
 

@@ -13,7 +13,7 @@ import ../core/stamp { Millis, Stamp, max_counter }
 
 pub type Machine {
   pub readonly settings: Settings,
-  pub readonly neighbors: Size,
+  pub readonly is_neighbor: List<Bool>,  // It has a place for each node, itself included.
   boots: Size = 0,
   saved_ceiling: Millis = no_ceiling,
   saved_isolation: Bool = false,  // The disk's copy of the node's `was_isolated`.
@@ -35,12 +35,14 @@ pub type Machine {
       and every stamp in @issued { stamp <= running.clock.last }
   }
 
-  // A node has one place for each neighbor, and a boot number that no earlier node here had.
+  // A node has its machine's neighbors, and a boot number that no earlier node here had.
   claim if @node is some(running) {
-    running.evidence.readings.size == @neighbors and running.boot == @boots
+    running.evidence.is_neighbor == @is_neighbor and running.boot == @boots
   }
 
-  claim every method { @settings == old @settings and @neighbors == old @neighbors }
+  claim every method {
+    @settings == old @settings and @is_neighbor == old @is_neighbor
+  }
   claim every method except [boot] { @boots == old @boots }
   claim every method except [crash, boot] { (@node is none) == (old @node is none) }
 
@@ -99,12 +101,12 @@ spec fn furthest_rank(highest_wall: Int, settings: Settings, boots: Int, stamps:
 }
 
 // Returns a machine that's down, with an empty disk.
-pub fn Machine.new(settings: Settings, neighbors: Size) -> Machine {
-  claim result.settings == settings and result.neighbors == neighbors
+pub fn Machine.new(settings: Settings, take is_neighbor: List<Bool>) -> Machine {
+  claim result.settings == settings and result.is_neighbor == old is_neighbor
   claim result.node is none and result.saved_ceiling == no_ceiling and result.boots == 0
   claim result.issued.size == 0 and not result.saved_isolation and not result.is_disk_broken
 
-  Machine { settings, neighbors }
+  Machine { settings, is_neighbor }
 }
 
 pub fn Machine.crash(edit self) {
@@ -116,12 +118,12 @@ pub fn Machine.crash(edit self) {
 // Starts a node from what's on disk, in place of any that was running.
 pub fn Machine.boot(edit self) {
   claim @boots == old @boots + 1
-  claim @node is some(running) and has_heard_nobody(running, @neighbors)
+  claim @node is some(running) and has_heard_nobody(running)
   claim @node is some(running) and running.clock.last.time == @saved_ceiling
   claim remembers_isolation(self) == old @saved_isolation
 
   @boots += 1
-  @node = Node.start(@settings, @neighbors, @boots, @saved_ceiling, @saved_isolation)
+  @node = Node.start(@settings, @is_neighbor, @boots, @saved_ceiling, @saved_isolation)
 }
 
 pub fn Machine.break_disk(edit self) {

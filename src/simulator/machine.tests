@@ -1,5 +1,5 @@
 fn lone_machine() -> Machine {
-  var machine = Machine(Settings {}, 0)
+  var machine = Machine(Settings {}, [false])
   machine.boot()
   machine
 }

@@ -101,7 +101,7 @@ fn World.list_standing(edit self, node: Size) {
   (standing, against) = @standing(node)
   if @servers[node].is_up and @servers[node].listed != standing {
     @servers[node].listed = standing
-    @note(node, :became(standing, against))
+    @note(node, :became(standing, against, @peers(node).size))
   }
 }
 

@@ -79,7 +79,7 @@ fn incident_text(incident: Incident, names: [Text]) -> Text {
     :refused(event, refusal) => "REFUSED {event_text(event, names)}: {refusal_text(refusal)}"
     :lost(message) => "LOST {message_text(message)} to {names[message.to]}: the link is cut"
     :fault(fault) => fault_text(fault, names)
-    :became(standing, against) => standing_text(standing, against, names.size - 1)
+    :became(standing, against, neighbors) => standing_text(standing, against, neighbors)
   }
 }
 
