@@ -286,3 +286,7 @@ test "a name with a control character is a mistake" with scenarios {
     "line 2: the name 'a\\x01' has a control character",
   )
 }
+
+test "a spare can't have a member's name" with scenarios {
+  expect_mistake("nodes a b\nspares c a\n1s join c\n", "line 2: there's already a node named 'a'")
+}

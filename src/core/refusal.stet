@@ -7,3 +7,4 @@ pub type Refusal =
   | isolated
   | starting  // Too few neighbors agree with the node so far.
   | down      // The node has crashed.
+  | not_a_member

@@ -7,7 +7,7 @@ import ../core/settings { Settings }
 import ../core/stamp { Millis, Stamp }
 import ./hardware_clock { HardwareClock }
 import ./history { Entry, Event, History, Incident, Kind, Message, Note }
-import ./machine { Machine }
+import ./machine { Machine, Role }
 import ./network { Delivery, Network, NodeId }
 import ./scenario { Action, Fault, Interval, Scenario }
 
@@ -77,15 +77,19 @@ pub spec fn is_sound(entry: Entry, settings: Settings) -> Bool {
       or (sent < entry.stamp and sent.time - entry.wall <= settings.max_offset))
 }
 
-// Returns a server that's up, and has just found that its neighbors' clocks agree with its own.
+// Returns a server that's up. If it's a member, it has just found that its neighbors agree with it.
 fn Server.new(scenario: Scenario, node: NodeId) -> Server {
   size = scenario.names.size
-  var machine = Machine(scenario.settings, List.filled_by(size, peer => peer != node))
+  role: Role = if scenario.spares.has(node) { :outside } else { :member }
+  is_neighbor = List.filled_by(size, peer => peer != node and not scenario.spares.has(peer))
+  var machine = Machine(scenario.settings, role, is_neighbor)
   machine.boot()
   clock = HardwareClock()
   now = clock.now(0)
-  probe = machine.probe(now) else panic("it has just booted")
-  for peer in 0..size { machine.hear(now, peer, answer(probe, now)) }
+  if machine.probe(now) is some(probe) {
+    for peer in 0..size { machine.hear(now, peer, answer(probe, now)) }
+  }
+
   Server { machine, clock }
 }
 
@@ -108,9 +112,12 @@ fn Cluster.note(edit self, node: NodeId, incident: Incident) {
   @history.notes.push(Note { time: @time, node, incident })
 }
 
-// Whether a node, if it's up, has taken note of how it stands at this moment.
+// Whether a node, if it's a running member, has taken note of how it stands at this moment.
 spec fn has_reviewed(cluster: Cluster, node: NodeId) -> Bool {
-  cluster.servers[node].machine.node is not some(running) or is_reviewed(running, cluster.now(node))
+  machine = cluster.servers[node].machine
+  machine.role != :member
+    or machine.node is not some(running)
+    or is_reviewed(running, cluster.now(node))
 }
 
 // Has a node review its standing, and lists any change in the history.
@@ -127,6 +134,7 @@ fn Cluster.review(edit self, node: NodeId, now: Now) {
 fn Cluster.stamp(edit self, node: NodeId, event: Event) -> Stamp? {
   proved require has_its_cause(event, @history.entries)
 
+  claim if result is not none { @servers[node].machine.role == :member }
   claim if old @servers[node].machine.node is some(was) and result is not none {
     may_stamp(was, @now(node))
   }
@@ -181,9 +189,13 @@ fn Cluster.probe_neighbors(edit self, node: NodeId) {
 fn Cluster.deliver(edit self, delivery: Delivery<Packet>) {
   proved require is_genuine(delivery.packet, @history.entries)
 
-  // A crashed node answers no probe, and an answer is kept in the place of the node that gave it.
+  // A crashed or outside node answers no probe, and an answer is kept in its giver's place.
   spec receiver = old @servers[delivery.to].machine.node
-  claim if delivery.packet is :probe(_) and receiver is none { identical(self, old self) }
+  spec is_outside = old @servers[delivery.to].machine.role == :outside
+  claim if delivery.packet is :probe(_) and (receiver is none or is_outside) {
+    identical(self, old self)
+  }
+
   claim if delivery.packet is :answer(heard)
       and receiver is some(was)
       and is_news(was, delivery.from, heard) {
@@ -215,7 +227,7 @@ fn Cluster.deliver(edit self, delivery: Delivery<Packet>) {
         @send(:reply(message.number), node, message.from)
       }
     }
-    :probe(probe) => if @servers[node].machine.node is not none {
+    :probe(probe) => if @servers[node].machine.answers_probes() {
       _ = @network.send(@time, node, delivery.from, :answer(answer(probe, now)))
     }
     :answer(heard) => {

@@ -1,7 +1,7 @@
 import ./model { expected_history }
 import ./parse { parse }
 import ./scenario { Action, Scenario, Step }
-import ./storms { minority_size, storm, storm_on }
+import ./storms { any_storm, minority_size, storm, storm_on }
 
 // Runs steps, with `;` between them, on the nodes a, b and c.
 fn run_steps(steps: Str) -> History { run(parse("nodes a b c\n" + steps.replace(";", "\n"))) }
@@ -221,6 +221,16 @@ test "a crashed node's clock counts neither for a neighbor nor against it" {
   expect troubles("0s crash a; 0s crash b; 0s clock a +1h; 0s clock b +1h; 3s local c") == ""
 }
 
+test "a spare refuses every event, even when it's down, and has no standing" {
+  steps = "spares x; 0s clock x +1h; 0s restart x; 3s send a x; 4s crash x; 4s send x a"
+  expect troubles(steps) == "3@3005 refused not_a_member, 3@4000 refused not_a_member"
+}
+
+test "spares' clocks count neither for a member nor against it" {
+  far_off = "spares x y z; 0s clock x +1h; 0s clock y +1h; 0s clock z +1h"
+  expect troubles("{far_off}; 0s clock c +1h; 5s wait") == "2@0 isolated"
+}
+
 test "the longest times and the fastest clocks don't overflow" {
   age = "36500y"
   settings = ["probe-every", "max-offset", "ceiling-lead", "delay"].map(name => "set {name} {age}")
@@ -233,13 +243,13 @@ test "the longest times and the fastest clocks don't overflow" {
 }
 
 test "in any storm, the history is the plain model's" (seed: u32, bad_clocks: storms.BadClocks) {
-  scenario = storm(seed, bad_clocks)
+  scenario = any_storm(seed, bad_clocks)
   expect run(scenario) == expected_history(scenario)
 }
 
 test "in any storm, the history puts causes first" (seed: u32) {
   var sendings = Map<Int, Stamp>(), latest = Map<NodeId, Entry>()
-  scenario = storm(seed, :everywhere)
+  scenario = any_storm(seed, :everywhere)
   entries = run(scenario).entries
   expect entries.map(entry => entry.stamp).is_sorted()
   for entry in entries {
@@ -260,7 +270,7 @@ test "in any storm, the history puts causes first" (seed: u32) {
 }
 
 test "in any storm, each step and each message is accounted for once" (seed: u32) {
-  scenario = storm(seed, :everywhere)
+  scenario = any_storm(seed, :everywhere)
   history = run(scenario)
   stamped = history.entries.map(entry => entry.event)
   var attempts = copy stamped, ended = List<Int>()

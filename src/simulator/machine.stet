@@ -11,8 +11,11 @@ import ../core/refusal { Refusal }
 import ../core/settings { Settings }
 import ../core/stamp { Millis, Stamp, max_counter }
 
+pub type Role = member | outside
+
 pub type Machine {
   pub readonly settings: Settings,
+  pub readonly role: Role,
   pub readonly is_neighbor: List<Bool>,  // It has a place for each node, itself included.
   boots: Size = 0,
   saved_ceiling: Millis = no_ceiling,
@@ -43,6 +46,7 @@ pub type Machine {
   claim every method {
     @settings == old @settings and @is_neighbor == old @is_neighbor
   }
+  claim every method { @role == old @role }
   claim every method except [boot] { @boots == old @boots }
   claim every method except [crash, boot] { (@node is none) == (old @node is none) }
 
@@ -101,12 +105,14 @@ spec fn furthest_rank(highest_wall: Int, settings: Settings, boots: Int, stamps:
 }
 
 // Returns a machine that's down, with an empty disk.
-pub fn Machine.new(settings: Settings, take is_neighbor: List<Bool>) -> Machine {
-  claim result.settings == settings and result.is_neighbor == old is_neighbor
+pub fn Machine.new(settings: Settings, role: Role, take is_neighbor: List<Bool>) -> Machine {
+  claim result.settings == settings
+    and result.role == role
+    and result.is_neighbor == old is_neighbor
   claim result.node is none and result.saved_ceiling == no_ceiling and result.boots == 0
   claim result.issued.size == 0 and not result.saved_isolation and not result.is_disk_broken
 
-  Machine { settings, is_neighbor }
+  Machine { settings, role, is_neighbor }
 }
 
 pub fn Machine.crash(edit self) {
@@ -139,36 +145,42 @@ pub fn Machine.mend_disk(edit self) {
   if @node is some(running) { @saved_isolation = running.was_isolated }
 }
 
-// Has the node review its standing, and saves whether it was isolated. Returns none if it's down.
+// Has the node review its standing, and saves whether it was isolated. Returns none if it's down
+// or isn't a member.
 pub fn Machine.review(edit self, now: Now) -> Standing? {
-  claim (result is none) == (@node is none)
-  claim if @node is some(running) {
+  claim (result is none) == (@node is none or @role != :member)
+  claim if result is none { identical(self, old self) }
+  claim if @role == :member and @node is some(running) {
     is_reviewed(running, now) and result == running.standing(now)
   }
 
   // An isolation begins when most disagree, and lasts until at least half agree.
-  claim if old @node is some(was) {
+  claim if @role == :member and old @node is some(was) {
     remembers_isolation(self)
       == (is_outvoted(was, now) or (was.was_isolated and not is_backed(was, now)))
   }
 
+  if @role != :member { return none }
   edit running = @node else return none
   standing = running.review(now)
   if not @is_disk_broken { @saved_isolation = running.was_isolated }
   standing
 }
 
-// Returns none if the machine is down.
+// Returns none if the machine is down or outside.
 pub fn Machine.probe(edit self, now: Now) -> Probe? {
-  claim (result is none) == (old @node is none)
+  claim (result is none) == (old @node is none or @role == :outside)
   claim if result is some(probe) { probe.boot == @boots and probe.asked_at == now.uptime }
   claim if result is some(probe) and old @node is some(was) {
     @node is some(after) and was.probes < probe.number <= after.probes
   }
 
+  if @role == :outside { return none }
   edit running = @node else return none
   running.probe(now)
 }
+
+pub fn Machine.answers_probes(self) -> Bool { @node is not none and @role != :outside }
 
 pub fn Machine.hear(edit self, now: Now, neighbor: Size, answer: Answer) {
   claim if answer.probe.boot < @boots { identical(self, old self) }
@@ -198,11 +210,12 @@ pub fn Machine.stamp(edit self, now: Now, received: Stamp?) -> Stamp {
   }
 
   claim if old @node is none { fails }
+  claim if @role != :member { fails Refusal.not_a_member }
   claim if fails { identical(self, old self) }
 
   // Nothing else is refused while its disk works.
   claim if old @node is some(was) and may_stamp(was, now) and not @is_disk_broken {
-    if not is_too_far_ahead(received, now, @settings) { succeeds }
+    if @role == :member and not is_too_far_ahead(received, now, @settings) { succeeds }
   }
 
   // It's the earliest stamp that will do.
@@ -229,6 +242,7 @@ pub fn Machine.stamp(edit self, now: Now, received: Stamp?) -> Stamp {
     @saved_ceiling == max(result.time, now.wall + min(@settings.ceiling_lead, @settings.max_offset))
   }
 
+  if @role != :member { fail Refusal.not_a_member }
   edit running = @node else fail Refusal.down
   if running.ceiling_to_save(now, received) is some(ceiling) and not @is_disk_broken {
     @saved_ceiling = ceiling

@@ -1,5 +1,5 @@
 fn lone_machine() -> Machine {
-  var machine = Machine(Settings {}, [false])
+  var machine = Machine(Settings {}, :member, [false])
   machine.boot()
   machine
 }

@@ -33,6 +33,7 @@ data Server {
 data World {
   scenario: Scenario,
   servers: List<Server> = [],
+  members: Set<Size> = Set(),
   cuts: Set<(Size, Size)> = Set(),
   delays: Map<(Size, Size), Millis> = Map(),
   parcels: List<Parcel> = [],  // In the order in which they'll arrive.
@@ -46,6 +47,15 @@ data World {
 fn World.peers(self, node: Size) -> List<Size> {
   List.filled_by(@scenario.names.size, peer => Size(peer)).filter(peer => peer != node)
 }
+
+fn World.neighbors(self, node: Size) -> List<Size> {
+  @peers(node).filter(peer => @members.has(peer))
+}
+
+fn World.is_running_member(self, node: Size) -> Bool { @servers[node].is_up and @members.has(node) }
+
+// Whether it asks questions and answers them.
+fn World.takes_part(self, node: Size) -> Bool { @is_running_member(node) }
 
 fn World.ticks(self, node: Size, time: Millis) -> Millis {
   var millionths = 0, until = time
@@ -64,7 +74,7 @@ fn World.uptime(self, node: Size) -> Millis {
   @ticks(node, @time) - @ticks(node, @servers[node].booted_at)
 }
 
-// Also returns how many neighbors disagree.
+// Returns a member's standing, and how many neighbors disagree.
 fn World.standing(self, node: Size) -> (Standing, Int) {
   settings = @scenario.settings
   opinions = @servers[node].opinions
@@ -74,7 +84,7 @@ fn World.standing(self, node: Size) -> (Standing, Int) {
   })
 
   against = opinions.size - agreeing
-  neighbors = @servers.size - 1
+  neighbors = @members.size - 1
   if 2 * against > neighbors { return (:isolated, against) }
   if 2 * agreeing >= neighbors { return (:trusted, against) }
   is_waiting = @servers[node].needs_half_to_agree or @uptime(node) < settings.startup_wait
@@ -84,7 +94,7 @@ fn World.standing(self, node: Size) -> (Standing, Int) {
 // This looks at every node after everything that happens, so that no moment can be missed.
 fn World.remember_isolations(edit self) {
   for node in 0..@servers.size {
-    if not @servers[node].is_up { continue }
+    if not @is_running_member(node) { continue }
     (standing, _) = @standing(node)
     edit server = @servers[node]
     if standing == :isolated { server.needs_half_to_agree = true }
@@ -99,13 +109,14 @@ fn World.note(edit self, node: Size, incident: Incident) {
 
 fn World.list_standing(edit self, node: Size) {
   (standing, against) = @standing(node)
-  if @servers[node].is_up and @servers[node].listed != standing {
+  if @is_running_member(node) and @servers[node].listed != standing {
     @servers[node].listed = standing
-    @note(node, :became(standing, against, @peers(node).size))
+    @note(node, :became(standing, against, @neighbors(node).size))
   }
 }
 
 fn World.issue_stamp(edit self, node: Size, event: Event) -> Stamp {
+  if not @members.has(node) { fail Refusal.not_a_member }
   if not @servers[node].is_up { fail Refusal.down }
   (standing, _) = @standing(node)
   if standing == :isolated { fail Refusal.isolated }
@@ -168,11 +179,11 @@ fn World.send(edit self, kind: Kind, from: Size, to: Size) {
 }
 
 fn World.ask_peers(edit self, node: Size) {
-  if not @servers[node].is_up { return }
+  if not @takes_part(node) { return }
   @list_standing(node)
   @questions += 1
   question = Question { number: @questions, boot: @servers[node].boot, uptime: @uptime(node) }
-  for peer in @peers(node) { @post(node, peer, :question(question)) }
+  for peer in @neighbors(node) { @post(node, peer, :question(question)) }
 }
 
 fn World.receive(edit self, parcel: Parcel) {
@@ -181,7 +192,7 @@ fn World.receive(edit self, parcel: Parcel) {
     :letter(message, sent, wall) => if @attempt(node, :receipt(message, sent, wall)) is not none {
       if message.kind == :request { @send(:reply(message.number), node, peer) }
     }
-    :question(question) => if @servers[node].is_up {
+    :question(question) => if @takes_part(node) {
       @post(node, peer, :answer(question, @wall(node)))
     }
     :answer(question, wall) => {
@@ -253,7 +264,12 @@ fn World.suffer(edit self, node: Size, fault: Fault) {
 pub fn expected_history(scenario: Scenario) -> History {
   var world = World { scenario }
   for node in 0..scenario.names.size {
-    opinions = Map.of(world.peers(node), peer => (peer, Opinion { question: 0, low: 0, high: 0 }))
+    if not scenario.spares.has(node) { world.members.add(node) }
+  }
+
+  for node in 0..scenario.names.size {
+    neighbors = world.neighbors(node)
+    opinions = Map.of(neighbors, peer => (peer, Opinion { question: 0, low: 0, high: 0 }))
     world.servers.push(Server { opinions })
   }
 

@@ -7,7 +7,7 @@ import ./network { NodeId }
 import ./scenario { Action, Interval, Scenario, Step }
 
 pub data BadLine { line_number: Int, message: Text }
-pub data NoNodes {}
+pub data NoNodes {}  // Spares aren't enough.
 
 data Problem { message: Text }
 
@@ -70,7 +70,7 @@ fn Parser.action(self, words: [Str]) -> Action {
 
 fn is_control(char: Char) -> Bool { char is '\u{0}'..='\u{1f}' | '\u{7f}'..='\u{9f}' }
 
-fn Parser.add_node(edit self, name: Str) {
+fn Parser.add_node(edit self, name: Str, is_spare: Bool) {
   if name.chars.any(is_control) {
     fail Problem { message: "the name '{name}' has a control character" }
   }
@@ -79,6 +79,7 @@ fn Parser.add_node(edit self, name: Str) {
     fail Problem { message: "there's already a node named '{name}'" }
   }
 
+  if is_spare { @scenario.spares.add(@scenario.names.size) }
   @ids[name] = @scenario.names.size
   @scenario.names.push(name)
 }
@@ -101,7 +102,8 @@ fn Parser.add_line(edit self, line: [u8]) {
   words = text.words().list()
   match words {
     [] => {}
-    ["nodes", ..] => for name in words[1..] { @add_node(name) }
+    ["nodes", ..] => for name in words[1..] { @add_node(name, is_spare: false) }
+    ["spares", ..] => for name in words[1..] { @add_node(name, is_spare: true) }
     ["set", name, value] => @set(name, value)
     ["set", ..] => fail Problem { message: "expected 'set NAME DURATION'" }
     [when, ..] => @scenario.steps.push(Step { time: span(when), action: @action(words[1..]) })
@@ -118,7 +120,7 @@ pub fn parse(input: [u8]) -> Scenario {
     parser.add_line(line) catch problem { fail BadLine { line_number, message: problem.message } }
   }
 
-  if parser.ids.is_empty() { fail NoNodes {} }
+  if parser.ids.size == parser.scenario.spares.size { fail NoNodes {} }
   parser.scenario.steps.sort_by_int(step => step.time)
   take parser.scenario
 }

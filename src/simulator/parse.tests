@@ -57,6 +57,8 @@ fn complaint(line: [u8]) -> Text {
 
 test complaint {
   "nodes b"            => "2: there's already a node named 'b'"
+  "spares c a"         => "2: there's already a node named 'a'"
+  "spares c\u{1}"      => "2: the name 'c\u{1}' has a control character"
   "1s send a c"        => "2: no earlier 'nodes' line names 'c'"
   "1s send a a"        => "2: 'a' has no link to itself"
   "1s send a"          => "2: expected a step such as 'send a b', not 'send a'"
@@ -72,6 +74,10 @@ test complaint {
 }
 
 expect parse("# nothing\n") fails NoNodes {}
+expect parse("nodes\nspares a b\n") fails NoNodes {}
+
+expect parse("spares x\nnodes a\nspares y z")
+  == Scenario { names: ["x", "a", "y", "z"], spares: Set.of([0, 2, 3]) }
 
 table LineEnd | text: Str {
   feed        | "\n"

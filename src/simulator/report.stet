@@ -42,6 +42,7 @@ fn refusal_text(refusal: Refusal) -> Text {
     :isolated => "the node is isolated"
     :starting => "the node is starting"
     :down => "the node is down"
+    :not_a_member => "the node isn't a member"
   }
 }
 

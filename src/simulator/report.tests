@@ -1,5 +1,5 @@
 import ./cluster { run }
-import ./storms { storm }
+import ./storms { any_storm }
 
 // Reads a time such as -1.250 back into milliseconds.
 fn read_time(word: Str) -> Millis? {
@@ -28,7 +28,7 @@ fn tells_of(words: [Str], event: Event, names: [Text]) -> Bool {
 }
 
 test "each stamp, refusal and loss of any storm is printed, in order" (seed: u32) {
-  scenario = storm(seed, :everywhere)
+  scenario = any_storm(seed, :everywhere)
   (history, names) = (run(scenario), scenario.names)
   text = render(history, names)
   lines = text.lines()
@@ -63,7 +63,7 @@ test "each stamp, refusal and loss of any storm is printed, in order" (seed: u32
 }
 
 test "the summary counts the receipts whose wall clock is before their sending's" (seed: u32) {
-  scenario = storm(seed, :everywhere)
+  scenario = any_storm(seed, :everywhere)
   history = run(scenario)
   var wall_at_sending = Map<Int, Millis>(), backward = 0
   for entry in history.entries {

@@ -27,7 +27,8 @@ pub data Step { time: Span, action: Action }
 pub type Interval = Millis where it > 0
 
 pub data Scenario {
-  names: List<Text> = [],  // A NodeId is a position in this list.
+  names: List<Text> = [],       // A NodeId is a position in this list.
+  spares: Set<NodeId> = Set(),  // These begin outside, and the rest as members.
   settings: Settings = Settings {},
   delay: Span = 5,  // Each link's, until a step changes it.
   probe_every: Interval = 1000,

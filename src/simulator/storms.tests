@@ -87,3 +87,21 @@ pub fn storm_on(setup: Setup, seed: u32, bad_clocks: BadClocks) -> Scenario {
 
   scenario
 }
+
+// The same storm, in which some nodes aren't members.
+pub fn with_turnover(take scenario: Scenario, seed: u32) -> Scenario {
+  var rng = random.new(~seed)
+  size = scenario.names.size
+  founder = rng.below(size)
+  for node in 0..size {
+    if node != founder and rng.below(4) == 0 { scenario.spares.add(node) }
+  }
+
+  scenario
+}
+
+// A test that calls this runs with each setup, both with and without turnover.
+pub fn any_storm(seed: u32, bad_clocks: BadClocks) -> Scenario {
+  scenario = storm(seed, bad_clocks)
+  if each(false, true) { with_turnover(scenario, seed) } else { scenario }
+}
