@@ -290,3 +290,44 @@ test "a name with a control character is a mistake" with scenarios {
 test "a spare can't have a member's name" with scenarios {
   expect_mistake("nodes a b\nspares c a\n1s join c\n", "line 2: there's already a node named 'a'")
 }
+
+test "retiring dead members frees a mended runaway" with scenarios {
+  input = """
+    nodes a b c d e
+    0s clock a +1h
+    1s crash c
+    1s crash d
+    1s crash e
+    2s restart a
+    3s clock a 0s
+    10s local a
+    11s retire c
+    11s local a
+    12s retire d
+    12s send a b
+    """
+  expect_history(input, """
+    History, in stamp order
+    STAMP     NODE    WALL    TRUE  EVENT
+    12.000#0  a     12.000  12.000  send m1 to b
+    12.005#0  b     12.005  12.005  receive m1 from a, stamped 12.000#0
+
+    Refusals and faults, in the order they happened
+      TRUE  NODE  INCIDENT
+     0.000  a     clock set to true time +3600.000s
+     0.000  a     ISOLATED: 4 of 4 neighbors disagree
+     1.000  c     crashed
+     1.000  d     crashed
+     1.000  e     crashed
+     2.000  a     restarted
+     2.000  a     starting: waiting for its neighbors' clocks
+     3.000  a     clock set to true time +0.000s
+    10.000  a     REFUSED local event: the node is starting
+    11.000  c     retired
+    11.000  a     REFUSED local event: the node is starting
+    12.000  d     retired
+    12.000  a     trusted: 0 of 2 neighbors disagree
+
+    2 stamped, 2 refused, 0 lost. Wall clocks alone would show 0 messages received before being sent.
+    """)
+}

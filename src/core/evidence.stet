@@ -81,6 +81,14 @@ pub fn Evidence.record(edit self, peer: Size, reading: Reading) {
   @readings[peer] = reading
 }
 
+// Adds a neighbor or removes one. Either way, there's then no reading of it.
+pub fn Evidence.set_neighbor(edit self, peer: Size, is_neighbor: Bool) {
+  if @is_neighbor[peer] { @neighbors -= 1 }
+  if is_neighbor { @neighbors += 1 }
+  @is_neighbor[peer] = is_neighbor
+  @readings[peer] = none
+}
+
 pub fn Evidence.against(self, now: Now, max_offset: Millis) -> Int {
   claim result == count_against(@readings, now, max_offset)
 

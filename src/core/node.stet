@@ -5,8 +5,8 @@
 // them, which is how it learns that it may rejoin. Events are stamped in the steps that HybridClock
 // gives.
 //
-// The owner also calls `review` after each answer and each jump of the wall clock, since those can
-// isolate the node, and keeps `was_isolated` on disk.
+// The owner also calls `review` after each answer, each jump of the wall clock and each change of
+// neighbors, since those can isolate the node, and keeps `was_isolated` on disk.
 part isolation
 
 import ./evidence {
@@ -29,11 +29,11 @@ pub type Node {
   pub readonly evidence: Evidence,
   pub readonly was_isolated: Bool,  // It has been isolated, in any boot, and not trusted since.
 }
-  // It keeps one place for each node, and only an answer changes what's in them.
+  // It keeps one place for each node, which only an answer or a change of neighbors touches.
   claim every method {
     @boot == old @boot and @evidence.readings.size == old @evidence.readings.size
   }
-  claim every method except [hear] { @evidence == old @evidence }
+  claim every method except [hear, set_neighbor] { @evidence == old @evidence }
   claim every method { @probes >= old @probes }
   claim every method except [review] { @was_isolated == old @was_isolated }
 
@@ -113,6 +113,21 @@ pub fn Node.hear(edit self, now: Now, neighbor: Size, answer: Answer) {
   })
 }
 
+// Whether `after` holds no reading of this peer, and all the others that `before` held.
+pub spec fn has_forgotten(before: Node, after: Node, peer: Int) -> Bool {
+  after.evidence.readings.size == before.evidence.readings.size
+    and every place, held in after.evidence.readings {
+      if place == peer { held is none } else { held == before.evidence.readings[place] }
+    }
+}
+
+// Takes note that another node has become a member, or has stopped being one.
+pub fn Node.set_neighbor(edit self, peer: Size, is_neighbor: Bool) {
+  claim has_forgotten(old self, self, peer)
+
+  @evidence.set_neighbor(peer, is_neighbor)
+}
+
 // How many neighbors disagree with this node's wall clock.
 pub fn Node.against(self, now: Now) -> Int { @evidence.against(now, @clock.settings.max_offset) }
 
@@ -129,15 +144,17 @@ pub spec fn is_doubted(node: Node, now: Now) -> Bool {
   count_against(readings, now, max_offset) > count_for(readings, now, max_offset)
 }
 
-// Whether at least half of all its neighbors agree with it.
+// Whether at least half of all its neighbors agree with it, and at least one.
 pub spec fn is_backed(node: Node, now: Now) -> Bool {
-  readings = node.evidence.readings
-  2 * count_for(readings, now, node.clock.settings.max_offset) >= node.evidence.neighbors
+  agreeing = count_for(node.evidence.readings, now, node.clock.settings.max_offset)
+  2 * agreeing >= node.evidence.neighbors and agreeing >= 1
 }
 
-// It waits to be backed until its startup wait is over, or with no limit if it was isolated.
+// It waits to be backed until its startup wait is over, or with no limit if it was isolated. A node
+// with no neighbors has no startup wait.
 pub spec fn is_waiting(node: Node, now: Now) -> Bool {
-  (now.uptime < node.clock.settings.startup_wait or node.was_isolated) and not is_backed(node, now)
+  is_new = now.uptime < node.clock.settings.startup_wait and node.evidence.neighbors > 0
+  (is_new or node.was_isolated) and not is_backed(node, now)
 }
 
 pub spec fn may_stamp(node: Node, now: Now) -> Bool {
@@ -160,6 +177,9 @@ pub fn Node.standing(self, now: Now) -> Standing {
   unheard = @evidence.unheard()
   agreeing = @evidence.neighbors - against - unheard
   if against > agreeing { return :starting }
+
+  // Half of no neighbors is none, but retiring them all mustn't free a runaway.
+  if @was_isolated and agreeing == 0 { return :starting }
 
   // Those who haven't answered yet could still make a majority against it.
   is_undecided = against + unheard > half

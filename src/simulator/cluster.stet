@@ -108,6 +108,8 @@ fn Cluster.new(scenario: Scenario) -> Cluster {
 
 fn Cluster.now(self, node: NodeId) -> Now { @servers[node].clock.now(@time) }
 
+fn Cluster.role(self, node: NodeId) -> Role { @servers[node].machine.role }
+
 fn Cluster.note(edit self, node: NodeId, incident: Incident) {
   @history.notes.push(Note { time: @time, node, incident })
 }
@@ -130,11 +132,22 @@ fn Cluster.review(edit self, node: NodeId, now: Now) {
   @note(node, incident)
 }
 
+fn Cluster.review_all(edit self) {
+  for node in 0..@servers.size { @review(node, @now(node)) }
+}
+
+// Tells all the others at once whether this node is a member, whatever is cut or down.
+fn announce(edit servers: List<Server>, node: NodeId, is_member: Bool) {
+  for other in 0..servers.size {
+    if other != node { servers[other].machine.set_neighbor(node, is_member) }
+  }
+}
+
 // Asks a node to stamp an event, and records the stamp or the refusal.
 fn Cluster.stamp(edit self, node: NodeId, event: Event) -> Stamp? {
   proved require has_its_cause(event, @history.entries)
 
-  claim if result is not none { @servers[node].machine.role == :member }
+  claim if result is not none { @role(node) == :member }
   claim if old @servers[node].machine.node is some(was) and result is not none {
     may_stamp(was, @now(node))
   }
@@ -292,6 +305,16 @@ fn Cluster.inject(edit self, node: NodeId, fault: Fault) {
   @review(node, @now(node))
 }
 
+fn Cluster.retire(edit self, node: NodeId) {
+  if @role(node) == :outside { return @note(node, :ignored(:already_outside)) }
+  if not @servers[node].machine.is_neighbor.has(true) { return @note(node, :ignored(:last_member)) }
+
+  @servers[node].machine.retire()
+  announce(edit @servers, node, is_member: false)
+  @note(node, :retired)
+  @review_all()
+}
+
 fn Cluster.act(edit self, action: Action) {
   claim if action is :fault(node, :crash) { @servers[node].machine.node is none }
   claim if action is :fault(node, _) { has_reviewed(self, node) }
@@ -304,6 +327,7 @@ fn Cluster.act(edit self, action: Action) {
     :send(from, to) => @send(:plain, from, to)
     :request(from, to) => @send(:request, from, to)
     :fault(node, fault) => @inject(node, fault)
+    :retire(node) => @retire(node)
     :wait => {}
   }
 }

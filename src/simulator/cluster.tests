@@ -19,7 +19,8 @@ fn troubles(steps: Str) -> Text {
       :refused(_, refusal) => "refused {refusal}"
       :lost(_) => "lost"
       :became(standing, _, _) => "{standing}"
-      :fault(_) => continue
+      :ignored(obstacle) => "{obstacle}"
+      :fault(_) | :retired => continue
     }
 
     seen.push("{note.node}@{note.time} {what}")
@@ -231,6 +232,38 @@ test "spares' clocks count neither for a member nor against it" {
   expect troubles("{far_off}; 0s clock c +1h; 5s wait") == "2@0 isolated"
 }
 
+test "a dead member keeps its vote until it's retired" {
+  steps = "0s crash b; 0s drift a +100%; 1m wait"
+  expect troubles_of(0, steps) == ""
+  expect troubles_of(0, "{steps}; 1m retire b") == "0@60000 isolated"
+}
+
+test "retiring all of a runaway's neighbors doesn't free it, but a good node goes on alone" {
+  alone = "1s retire b; 1s retire c; 2s restart a; 1m local a"
+  expect stamps("0s clock a +1h; {alone}") == ""
+  expect stamps("{alone}; 2s local a") == "0:2000#0 0:60000#0"
+}
+
+test "a retirement holds for a node that's down and cut off, with a broken disk" {
+  away = "0s break-disk a; 0s cut a; 0s crash a"
+  expect troubles("{away}; 1s retire b; 1s retire c; 2s restart a") == "0@2000 trusted"
+}
+
+test "an isolation that a retirement brings about is saved at once" {
+  steps = "0s clock b +1h; 2s retire c; 2s crash a; 2s cut a; 2s restart a; 1m local a"
+  expect stamps(steps) == ""
+}
+
+test "a retired node's answer that's already on its way doesn't count" {
+  expect troubles_of(0, "0s clock b +1h; 1007ms retire b; 3s wait") == ""
+}
+
+test "the end of a startup wait is noticed when the members change, but not at an ignored step" {
+  waiting = "spares x; set probe-every 1h; 0s cut a; 0s restart a"
+  expect troubles("{waiting}; 3s retire x; 4s retire b")
+    == "0@0 starting, 3@3000 already_outside, 0@4000 trusted"
+}
+
 test "the longest times and the fastest clocks don't overflow" {
   age = "36500y"
   settings = ["probe-every", "max-offset", "ceiling-lead", "delay"].map(name => "set {name} {age}")
@@ -297,7 +330,8 @@ test "in any storm, each step and each message is accounted for once" (seed: u32
 
   expect ended.sorted() == sent.sorted()
   expect replied_to.sorted() == accepted_requests.sorted()
-  expect scripted == scenario.steps.count(step => step.action is not :fault(_, _))
+  expect scripted
+    == scenario.steps.count(step => step.action is :local(_) | :send(_, _) | :request(_, _))
 }
 
 test "a minority of bad clocks can't isolate the others, or drag their stamps away" (seed: u32) {

@@ -13,12 +13,17 @@ pub type Event = local | sending(Message) | receipt(Message, sent: Stamp, sender
 
 pub data Entry { time: Millis, node: NodeId, wall: Millis, stamp: Stamp, event: Event }
 
+// Why a step couldn't apply.
+pub type Obstacle = last_member | already_outside
+
 // Something that has no stamp.
 pub type Incident =
   | refused(Event, Refusal)
   | lost(Message)
   | fault(Fault)
   | became(Standing, against: Int, neighbors: Int)
+  | retired
+  | ignored(Obstacle)
 
 pub data Note { time: Millis, node: NodeId, incident: Incident }
 

@@ -4,8 +4,8 @@
 import ../core/evidence { Now }
 import ../core/hybrid_clock { no_ceiling }
 import ../core/node {
-  Answer, Node, Probe, Standing, has_heard_nobody, has_kept, is_backed, is_news, is_outvoted,
-  is_reviewed, may_stamp,
+  Answer, Node, Probe, Standing, has_forgotten, has_heard_nobody, has_kept, is_backed, is_news,
+  is_outvoted, is_reviewed, may_stamp,
 }
 import ../core/refusal { Refusal }
 import ../core/settings { Settings }
@@ -43,15 +43,16 @@ pub type Machine {
     running.evidence.is_neighbor == @is_neighbor and running.boot == @boots
   }
 
-  claim every method {
-    @settings == old @settings and @is_neighbor == old @is_neighbor
-  }
-  claim every method { @role == old @role }
+  // No crash, restart or disk fault changes who is a member.
+  claim every method except [retire] { @role == old @role }
+  claim every method except [set_neighbor] { @is_neighbor == old @is_neighbor }
+
+  claim every method { @settings == old @settings }
   claim every method except [boot] { @boots == old @boots }
   claim every method except [crash, boot] { (@node is none) == (old @node is none) }
 
-  // Only an answer or a restart changes the readings.
-  claim every method except [hear, boot] {
+  // Only an answer, a restart or a change of neighbors changes the readings.
+  claim every method except [hear, boot, set_neighbor] {
     if @node is some(after) { old @node is some(was) and after.evidence == was.evidence }
   }
 
@@ -143,6 +144,20 @@ pub fn Machine.mend_disk(edit self) {
 
   @is_disk_broken = false
   if @node is some(running) { @saved_isolation = running.was_isolated }
+}
+
+pub fn Machine.retire(edit self) {
+  claim @role == :outside
+
+  @role = :outside
+}
+
+// This holds even if the machine is down, or its disk is broken.
+pub fn Machine.set_neighbor(edit self, peer: Size, is_neighbor: Bool) {
+  claim if old @node is some(was) { @node is some(after) and has_forgotten(was, after, peer) }
+
+  @is_neighbor[peer] = is_neighbor
+  if edit @node is some(running) { running.set_neighbor(peer, is_neighbor) }
 }
 
 // Has the node review its standing, and saves whether it was isolated. Returns none if it's down

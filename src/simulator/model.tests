@@ -6,8 +6,8 @@ import ../core/stamp { Millis, Stamp }
 import ./history { Entry, Event, History, Incident, Kind, Message, Note }
 import ./scenario { Fault, Scenario }
 
-// Questions are numbered across the whole run.
-data Question { number: Int, boot: Int, uptime: Millis }
+// Questions are numbered across the whole run. `retirements` are those of the node that's asked.
+data Question { number: Int, boot: Int, uptime: Millis, retirements: Int }
 
 // What a node has learned of a neighbor: its wall clock is the node's uptime plus `low` to `high`.
 data Opinion { question: Int, low: Millis, high: Millis }
@@ -20,6 +20,7 @@ data Server {
   jumped_by: Millis = 0,
   booted_at: Millis = 0,
   boot: Int = 0,
+  retirements: Int = 0,
   is_up: Bool = true,
   is_disk_broken: Bool = false,
   ceiling: Millis? = none,
@@ -86,6 +87,7 @@ fn World.standing(self, node: Size) -> (Standing, Int) {
   against = opinions.size - agreeing
   neighbors = @members.size - 1
   if 2 * against > neighbors { return (:isolated, against) }
+  if neighbors == 0 and @servers[node].needs_half_to_agree { return (:starting, against) }
   if 2 * agreeing >= neighbors { return (:trusted, against) }
   is_waiting = @servers[node].needs_half_to_agree or @uptime(node) < settings.startup_wait
   (if is_waiting or against > agreeing { :starting } else { :trusted }, against)
@@ -182,8 +184,11 @@ fn World.ask_peers(edit self, node: Size) {
   if not @takes_part(node) { return }
   @list_standing(node)
   @questions += 1
-  question = Question { number: @questions, boot: @servers[node].boot, uptime: @uptime(node) }
-  for peer in @neighbors(node) { @post(node, peer, :question(question)) }
+  (boot, uptime) = (@servers[node].boot, @uptime(node))
+  for peer in @neighbors(node) {
+    retirements = @servers[peer].retirements
+    @post(node, peer, :question(Question { number: @questions, boot, uptime, retirements }))
+  }
 }
 
 fn World.receive(edit self, parcel: Parcel) {
@@ -197,9 +202,10 @@ fn World.receive(edit self, parcel: Parcel) {
     }
     :answer(question, wall) => {
       (low, high) = (wall - @uptime(node), wall - question.uptime)
+      has_retired = @servers[peer].retirements > question.retirements
       edit server = @servers[node]
       is_latest = (server.opinions.get(peer)?.question else 0) < question.number
-      if is_latest and question.boot == server.boot {
+      if is_latest and question.boot == server.boot and not has_retired {
         server.opinions[peer] = Opinion { question: question.number, low, high }
       }
 
@@ -261,6 +267,22 @@ fn World.suffer(edit self, node: Size, fault: Fault) {
   @list_standing(node)
 }
 
+fn World.members_changed(edit self) {
+  for node in 0..@servers.size { @list_standing(node) }
+  @remember_isolations()
+}
+
+fn World.retire(edit self, node: Size) {
+  if not @members.has(node) { return @note(node, :ignored(:already_outside)) }
+  if @members.keys() == [node] { return @note(node, :ignored(:last_member)) }
+
+  @note(node, :retired)
+  @servers[node].retirements += 1
+  for edit server in @servers { _ = server.opinions.swap_remove(node) }
+  _ = @members.swap_remove(node)
+  @members_changed()
+}
+
 pub fn expected_history(scenario: Scenario) -> History {
   var world = World { scenario }
   for node in 0..scenario.names.size {
@@ -281,6 +303,7 @@ pub fn expected_history(scenario: Scenario) -> History {
       :send(from, to) => world.send(:plain, from, to)
       :request(from, to) => world.send(:request, from, to)
       :fault(node, fault) => world.suffer(node, fault)
+      :retire(node) => world.retire(node)
       :wait => {}
     }
 

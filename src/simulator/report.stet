@@ -81,6 +81,9 @@ fn incident_text(incident: Incident, names: [Text]) -> Text {
     :lost(message) => "LOST {message_text(message)} to {names[message.to]}: the link is cut"
     :fault(fault) => fault_text(fault, names)
     :became(standing, against, neighbors) => standing_text(standing, against, neighbors)
+    :retired => "retired"
+    :ignored(:last_member) => "retire ignored: it's the last member"
+    :ignored(:already_outside) => "retire ignored: it's already outside"
   }
 }
 

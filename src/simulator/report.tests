@@ -54,7 +54,7 @@ test "each stamp, refusal and loss of any storm is printed, in order" (seed: u32
         expect words[2] == "LOST" and words[3] == "m{message.number}"
         lost += 1
       }
-      :fault(_) | :became(_, _, _) => expect words[2] != "REFUSED" and words[2] != "LOST"
+      else => expect words[2] != "REFUSED" and words[2] != "LOST"
     }
   }
 

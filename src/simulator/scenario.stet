@@ -20,6 +20,7 @@ pub type Action =
   | send(from: NodeId, to: NodeId)
   | request(from: NodeId, to: NodeId)  // A message that's replied to, if it's accepted.
   | fault(NodeId, Fault)
+  | retire(NodeId)
   | wait
 
 pub data Step { time: Span, action: Action }

@@ -88,13 +88,20 @@ pub fn storm_on(setup: Setup, seed: u32, bad_clocks: BadClocks) -> Scenario {
   scenario
 }
 
-// The same storm, in which some nodes aren't members.
+// The same storm, with some spares, and with nodes that retire.
 pub fn with_turnover(take scenario: Scenario, seed: u32) -> Scenario {
   var rng = random.new(~seed)
   size = scenario.names.size
   founder = rng.below(size)
   for node in 0..size {
     if node != founder and rng.below(4) == 0 { scenario.spares.add(node) }
+  }
+
+  for step in replace(edit scenario.steps, []) {
+    scenario.steps.push(step)
+    if rng.below(30) == 0 {
+      scenario.steps.push(Step { ..step, action: :retire(rng.below(size)) })
+    }
   }
 
   scenario
