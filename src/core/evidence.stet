@@ -56,8 +56,10 @@ pub type Evidence {
   pub readonly is_neighbor: List<Bool>,
   pub readonly neighbors: Size,
   pub readonly readings: List<Reading?>,
+  pub readonly stale_probes: List<Int>,  // How many were made before it last became a neighbor.
 }
   claim @is_neighbor.size == @readings.size and @neighbors == @is_neighbor.count(flag => flag)
+  claim @stale_probes.size == @readings.size
   claim every method { @readings.size == old @readings.size }
 
   // Only a neighbor's clock counts.
@@ -70,23 +72,26 @@ pub fn Evidence.new(is_neighbor: [Bool]) -> Evidence {
     is_neighbor,
     neighbors: is_neighbor.count(flag => flag),
     readings: List.filled(is_neighbor.size, none),
+    stale_probes: List.filled(is_neighbor.size, 0),
   }
 }
 
 // Keeps the answer to the latest probe, even if answers arrive out of order. Probes are compared by
 // number, since a clock that has stopped sends them all at the same uptime.
 pub fn Evidence.record(edit self, peer: Size, reading: Reading) {
-  if not @is_neighbor[peer] { return }
+  if not @is_neighbor[peer] or reading.probe_number <= @stale_probes[peer] { return }
   if @readings[peer] is some(held) and held.probe_number > reading.probe_number { return }
   @readings[peer] = reading
 }
 
-// Adds a neighbor or removes one. Either way, there's then no reading of it.
-pub fn Evidence.set_neighbor(edit self, peer: Size, is_neighbor: Bool) {
+// Adds a neighbor or removes one. Either way, there's then no reading of it, and its answers to the
+// probes so far will never count.
+pub fn Evidence.set_neighbor(edit self, peer: Size, is_neighbor: Bool, probes_so_far: Int) {
   if @is_neighbor[peer] { @neighbors -= 1 }
   if is_neighbor { @neighbors += 1 }
   @is_neighbor[peer] = is_neighbor
   @readings[peer] = none
+  @stale_probes[peer] = probes_so_far
 }
 
 pub fn Evidence.against(self, now: Now, max_offset: Millis) -> Int {

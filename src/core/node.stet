@@ -6,7 +6,8 @@
 // gives.
 //
 // The owner also calls `review` after each answer, each jump of the wall clock and each change of
-// neighbors, since those can isolate the node, and keeps `was_isolated` on disk.
+// neighbors, since those can isolate the node, and keeps `was_isolated` on disk. While the node is
+// joining, its owner asks for its `verdict` at those times instead, and stamps nothing.
 part isolation
 
 import ./evidence {
@@ -21,6 +22,9 @@ pub data Probe { boot: Int, number: Int, asked_at: Millis }
 pub data Answer { probe: Probe, wall: Millis }
 
 pub type Standing = trusted | starting | isolated
+
+// What the members' clocks say of a node that's joining them.
+pub type Verdict = admitted(agreeing: Int, members: Int) | kept_out(against: Int, members: Int)
 
 pub type Node {
   pub readonly boot: Int,
@@ -71,10 +75,13 @@ pub fn answer(probe: Probe, now: Now) -> Answer {
   Answer { probe, wall: now.wall }
 }
 
-// Whether an answer is to a probe from this boot, by a neighbor that hasn't answered a later one.
+// Whether an answer is to a probe from this boot, and its giver has been a neighbor ever since, and
+// hasn't answered a later one.
 pub spec fn is_news(node: Node, neighbor: Int, answer: Answer) -> Bool {
   answer.probe.boot == node.boot
     and node.evidence.is_neighbor.get(neighbor) == true
+    and node.evidence.stale_probes.get(neighbor) is some(stale)
+    and answer.probe.number > stale
     and (node.evidence.readings.get(neighbor) is not some(some(held))
       or held.probe_number <= answer.probe.number)
 }
@@ -113,9 +120,11 @@ pub fn Node.hear(edit self, now: Now, neighbor: Size, answer: Answer) {
   })
 }
 
-// Whether `after` holds no reading of this peer, and all the others that `before` held.
+// Whether `after` holds all that `before` held, but for any reading of this peer, and won't count
+// the peer's answer to any probe so far.
 pub spec fn has_forgotten(before: Node, after: Node, peer: Int) -> Bool {
   after.evidence.readings.size == before.evidence.readings.size
+    and after.evidence.stale_probes.get(peer) == before.probes
     and every place, held in after.evidence.readings {
       if place == peer { held is none } else { held == before.evidence.readings[place] }
     }
@@ -125,7 +134,7 @@ pub spec fn has_forgotten(before: Node, after: Node, peer: Int) -> Bool {
 pub fn Node.set_neighbor(edit self, peer: Size, is_neighbor: Bool) {
   claim has_forgotten(old self, self, peer)
 
-  @evidence.set_neighbor(peer, is_neighbor)
+  @evidence.set_neighbor(peer, is_neighbor, @probes)
 }
 
 // How many neighbors disagree with this node's wall clock.
@@ -205,6 +214,25 @@ pub fn Node.review(edit self, now: Now) -> Standing {
   }
 
   standing
+}
+
+// Whether more than half of all its neighbors agree with it.
+pub spec fn is_welcome(node: Node, now: Now) -> Bool {
+  agreeing = count_for(node.evidence.readings, now, node.clock.settings.max_offset)
+  agreeing > node.evidence.neighbors - agreeing
+}
+
+// Returns none until most of the members agree with a joiner, or most disagree.
+pub fn Node.verdict(self, now: Now) -> Verdict? {
+  claim (result is some(:admitted(_, _))) == is_welcome(self, now)
+  claim (result is some(:kept_out(_, _))) == is_outvoted(self, now)
+
+  proof counts_add_up(@evidence.readings, now, @clock.settings.max_offset)
+  members = @evidence.neighbors
+  against = @against(now)
+  agreeing = members - against - @evidence.unheard()
+  if agreeing > members / 2 { return :admitted(agreeing, members) }
+  if against > members / 2 { :kept_out(against, members) } else { none }
 }
 
 pub fn Node.ceiling_to_save(self, now: Now, received: Stamp?) -> Millis? {

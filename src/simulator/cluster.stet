@@ -17,6 +17,7 @@ data Server {
   machine: Machine,
   clock: HardwareClock,
   noted_standing: Standing? = :trusted,  // What the history last said. It's none after a restart.
+  noted_kept_out: Bool = false,  // Whether the history has said so since it last began to join.
 }
 
 type Cluster {
@@ -143,6 +144,32 @@ fn announce(edit servers: List<Server>, node: NodeId, is_member: Bool) {
   }
 }
 
+// Admits a joiner if most members agree with it, and lists the first time that most disagree.
+fn Cluster.consider(edit self, node: NodeId) {
+  now = @now(node)
+  edit server = @servers[node]
+  verdict = server.machine.consider(now) else return
+  match verdict {
+    :admitted(_, _) => {
+      server.noted_standing = :trusted
+      announce(edit @servers, node, is_member: true)
+      @note(node, :judged(verdict))
+
+      // Nobody has a reading of the new member, so it can't bring about another joiner's verdict.
+      @review_all()
+    }
+    :kept_out(_, _) => if not server.noted_kept_out {
+      server.noted_kept_out = true
+      @note(node, :judged(verdict))
+    }
+  }
+}
+
+// Judges a node whose readings or clock may have changed.
+fn Cluster.judge(edit self, node: NodeId, now: Now) {
+  if @role(node) == :joining { @consider(node) } else { @review(node, now) }
+}
+
 // Asks a node to stamp an event, and records the stamp or the refusal.
 fn Cluster.stamp(edit self, node: NodeId, event: Event) -> Stamp? {
   proved require has_its_cause(event, @history.entries)
@@ -245,7 +272,7 @@ fn Cluster.deliver(edit self, delivery: Delivery<Packet>) {
     }
     :answer(heard) => {
       @servers[node].machine.hear(now, delivery.from, heard)
-      @review(node, now)
+      @judge(node, now)
     }
   }
 }
@@ -302,17 +329,31 @@ fn Cluster.inject(edit self, node: NodeId, fault: Fault) {
     :set_delay(to, delay) => @network.set_delay(node, to, delay)
   }
 
-  @review(node, @now(node))
+  @judge(node, @now(node))
 }
 
 fn Cluster.retire(edit self, node: NodeId) {
   if @role(node) == :outside { return @note(node, :ignored(:already_outside)) }
-  if not @servers[node].machine.is_neighbor.has(true) { return @note(node, :ignored(:last_member)) }
+  was_member = @role(node) == :member
+  if was_member and not @servers[node].machine.is_neighbor.has(true) {
+    return @note(node, :ignored(:last_member))
+  }
 
   @servers[node].machine.retire()
   announce(edit @servers, node, is_member: false)
   @note(node, :retired)
+  if not was_member { return }
   @review_all()
+  for other in 0..@servers.size { @consider(other) }
+}
+
+fn Cluster.join(edit self, node: NodeId) {
+  if @role(node) != :outside { return @note(node, :ignored(:not_outside)) }
+
+  @servers[node].machine.join()
+  @servers[node].noted_kept_out = false
+  @note(node, :joining)
+  @restart(node)
 }
 
 fn Cluster.act(edit self, action: Action) {
@@ -328,6 +369,7 @@ fn Cluster.act(edit self, action: Action) {
     :request(from, to) => @send(:request, from, to)
     :fault(node, fault) => @inject(node, fault)
     :retire(node) => @retire(node)
+    :join(node) => @join(node)
     :wait => {}
   }
 }

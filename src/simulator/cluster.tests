@@ -20,7 +20,8 @@ fn troubles(steps: Str) -> Text {
       :lost(_) => "lost"
       :became(standing, _, _) => "{standing}"
       :ignored(obstacle) => "{obstacle}"
-      :fault(_) | :retired => continue
+      :judged(verdict) => "{verdict}"
+      :fault(_) | :retired | :joining => continue
     }
 
     seen.push("{note.node}@{note.time} {what}")

@@ -1,5 +1,5 @@
 // What happened in a simulation. Each `time` is true time, which no node can see.
-import ../core/node { Standing }
+import ../core/node { Standing, Verdict }
 import ../core/refusal { Refusal }
 import ../core/stamp { Millis, Stamp }
 import ./network { NodeId }
@@ -14,7 +14,7 @@ pub type Event = local | sending(Message) | receipt(Message, sent: Stamp, sender
 pub data Entry { time: Millis, node: NodeId, wall: Millis, stamp: Stamp, event: Event }
 
 // Why a step couldn't apply.
-pub type Obstacle = last_member | already_outside
+pub type Obstacle = last_member | already_outside | not_outside
 
 // Something that has no stamp.
 pub type Incident =
@@ -23,6 +23,8 @@ pub type Incident =
   | fault(Fault)
   | became(Standing, against: Int, neighbors: Int)
   | retired
+  | joining
+  | judged(Verdict)
   | ignored(Obstacle)
 
 pub data Note { time: Millis, node: NodeId, incident: Incident }

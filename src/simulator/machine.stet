@@ -4,14 +4,14 @@
 import ../core/evidence { Now }
 import ../core/hybrid_clock { no_ceiling }
 import ../core/node {
-  Answer, Node, Probe, Standing, has_forgotten, has_heard_nobody, has_kept, is_backed, is_news,
-  is_outvoted, is_reviewed, may_stamp,
+  Answer, Node, Probe, Standing, Verdict, has_forgotten, has_heard_nobody, has_kept, is_backed,
+  is_news, is_outvoted, is_reviewed, is_welcome, may_stamp,
 }
 import ../core/refusal { Refusal }
 import ../core/settings { Settings }
 import ../core/stamp { Millis, Stamp, max_counter }
 
-pub type Role = member | outside
+pub type Role = member | joining | outside
 
 pub type Machine {
   pub readonly settings: Settings,
@@ -44,7 +44,7 @@ pub type Machine {
   }
 
   // No crash, restart or disk fault changes who is a member.
-  claim every method except [retire] { @role == old @role }
+  claim every method except [retire, join, consider] { @role == old @role }
   claim every method except [set_neighbor] { @is_neighbor == old @is_neighbor }
 
   claim every method { @settings == old @settings }
@@ -84,12 +84,13 @@ pub type Machine {
 
   claim every method except [break_disk, mend_disk] { @is_disk_broken == old @is_disk_broken }
 
-  // Only a review begins or ends an isolation, or a crash or a restart while the disk is broken.
-  claim every method except [review, crash, boot] {
+  // Only a review or an admission begins or ends an isolation, or a crash or a restart while the
+  // disk is broken.
+  claim every method except [review, consider, crash, boot] {
     remembers_isolation(self) == remembers_isolation(old self)
   }
 
-  claim every method except [review] {
+  claim every method except [review, consider] {
     if not @is_disk_broken { remembers_isolation(self) == remembers_isolation(old self) }
   }
 
@@ -150,6 +151,32 @@ pub fn Machine.retire(edit self) {
   claim @role == :outside
 
   @role = :outside
+}
+
+pub fn Machine.join(edit self) {
+  claim @role == :joining
+
+  @role = :joining
+}
+
+// Gives the verdict on a joiner that's up, and makes it a member if it's admitted.
+pub fn Machine.consider(edit self, now: Now) -> Verdict? {
+  spec is_admitted = result is some(:admitted(_, _))
+  claim is_admitted == (old @role == :joining and old @node is some(was) and is_welcome(was, now))
+  claim if is_admitted {
+    @role == :member and @node is some(after) and may_stamp(after, now) and not after.was_isolated
+  } else {
+    identical(self, old self)
+  }
+
+  if @role != :joining { return none }
+  verdict = try (try @node).verdict(now)
+  if verdict is :admitted(_, _) {
+    @role = :member
+    _ = @review(now)  // This ends any old isolation.
+  }
+
+  verdict
 }
 
 // This holds even if the machine is down, or its disk is broken.

@@ -35,6 +35,8 @@ data World {
   scenario: Scenario,
   servers: List<Server> = [],
   members: Set<Size> = Set(),
+  joiners: Set<Size> = Set(),
+  kept_out: Set<Size> = Set(),
   cuts: Set<(Size, Size)> = Set(),
   delays: Map<(Size, Size), Millis> = Map(),
   parcels: List<Parcel> = [],  // In the order in which they'll arrive.
@@ -56,7 +58,9 @@ fn World.neighbors(self, node: Size) -> List<Size> {
 fn World.is_running_member(self, node: Size) -> Bool { @servers[node].is_up and @members.has(node) }
 
 // Whether it asks questions and answers them.
-fn World.takes_part(self, node: Size) -> Bool { @is_running_member(node) }
+fn World.takes_part(self, node: Size) -> Bool {
+  @servers[node].is_up and (@members.has(node) or @joiners.has(node))
+}
 
 fn World.ticks(self, node: Size, time: Millis) -> Millis {
   var millionths = 0, until = time
@@ -75,8 +79,8 @@ fn World.uptime(self, node: Size) -> Millis {
   @ticks(node, @time) - @ticks(node, @servers[node].booted_at)
 }
 
-// Returns a member's standing, and how many neighbors disagree.
-fn World.standing(self, node: Size) -> (Standing, Int) {
+// Returns how many neighbors agree, and how many disagree.
+fn World.votes(self, node: Size) -> (Int, Int) {
   settings = @scenario.settings
   opinions = @servers[node].opinions
   own = @wall(node) - @uptime(node)
@@ -84,7 +88,13 @@ fn World.standing(self, node: Size) -> (Standing, Int) {
     opinion.low - settings.max_offset <= own <= opinion.high + settings.max_offset
   })
 
-  against = opinions.size - agreeing
+  (agreeing, opinions.size - agreeing)
+}
+
+// Returns a member's standing, and how many neighbors disagree.
+fn World.standing(self, node: Size) -> (Standing, Int) {
+  settings = @scenario.settings
+  (agreeing, against) = @votes(node)
   neighbors = @members.size - 1
   if 2 * against > neighbors { return (:isolated, against) }
   if neighbors == 0 and @servers[node].needs_half_to_agree { return (:starting, against) }
@@ -210,6 +220,7 @@ fn World.receive(edit self, parcel: Parcel) {
       }
 
       @list_standing(node)
+      @consider_joiners()
     }
   }
 }
@@ -270,9 +281,40 @@ fn World.suffer(edit self, node: Size, fault: Fault) {
 fn World.members_changed(edit self) {
   for node in 0..@servers.size { @list_standing(node) }
   @remember_isolations()
+  @consider_joiners()
+}
+
+// This too looks at every joiner, after every answer, step and admission.
+fn World.consider_joiners(edit self) {
+  for node in 0..@servers.size {
+    if not @joiners.has(node) or not @servers[node].is_up { continue }
+    (agreeing, against) = @votes(node)
+    members = @members.size
+    if 2 * agreeing > members {
+      @note(node, :judged(:admitted(agreeing, members)))
+      _ = @joiners.swap_remove(node)
+      @members.add(node)
+      @servers[node].needs_half_to_agree = false
+      @servers[node].listed = :trusted
+      @members_changed()
+    } else if 2 * against > members and not @kept_out.has(node) {
+      @kept_out.add(node)
+      @note(node, :judged(:kept_out(against, members)))
+    }
+  }
+}
+
+fn World.join(edit self, node: Size) {
+  if @members.has(node) or @joiners.has(node) { return @note(node, :ignored(:not_outside)) }
+
+  @note(node, :joining)
+  @joiners.add(node)
+  _ = @kept_out.swap_remove(node)
+  @restart(node)
 }
 
 fn World.retire(edit self, node: Size) {
+  if @joiners.swap_remove(node) { return @note(node, :retired) }
   if not @members.has(node) { return @note(node, :ignored(:already_outside)) }
   if @members.keys() == [node] { return @note(node, :ignored(:last_member)) }
 
@@ -304,10 +346,12 @@ pub fn expected_history(scenario: Scenario) -> History {
       :request(from, to) => world.send(:request, from, to)
       :fault(node, fault) => world.suffer(node, fault)
       :retire(node) => world.retire(node)
+      :join(node) => world.join(node)
       :wait => {}
     }
 
     world.remember_isolations()
+    world.consider_joiners()
   }
 
   while world.parcels.any(parcel => parcel.content is :letter(_, _, _)) { world.run_next() }

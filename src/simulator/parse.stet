@@ -64,6 +64,7 @@ fn Parser.action(self, words: [Str]) -> Action {
     ["heal", a, b] => :fault(@node(a), :heal(@peer(a, b)))
     ["delay", a, b, delay] => :fault(@node(a), :set_delay(@peer(a, b), span(delay)))
     ["retire", a] => :retire(@node(a))
+    ["join", a] => :join(@node(a))
     ["wait"] => :wait
     else => fail Problem { message: "expected a step such as 'send a b', not '{words.join(" ")}'" }
   }

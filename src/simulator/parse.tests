@@ -37,6 +37,7 @@ test action_of {
   "drift a +0.0001%" => :fault(0, :set_drift(1))
   "drift a -100%"    => :fault(0, :set_drift(-1_000_000))
   "retire b"         => :retire(1)
+  "join b"           => :join(1)
   "crash a"          => :fault(0, :crash)
   "restart a"        => :fault(0, :restart)
   "break-disk a"     => :fault(0, :break_disk)

@@ -82,8 +82,12 @@ fn incident_text(incident: Incident, names: [Text]) -> Text {
     :fault(fault) => fault_text(fault, names)
     :became(standing, against, neighbors) => standing_text(standing, against, neighbors)
     :retired => "retired"
+    :joining => "joining"
+    :judged(:admitted(agreeing, members)) => "admitted: {agreeing} of {members} members agree"
+    :judged(:kept_out(against, members)) => "KEPT OUT: {against} of {members} members disagree"
     :ignored(:last_member) => "retire ignored: it's the last member"
     :ignored(:already_outside) => "retire ignored: it's already outside"
+    :ignored(:not_outside) => "join ignored: it isn't outside"
   }
 }
 

@@ -21,6 +21,7 @@ pub type Action =
   | request(from: NodeId, to: NodeId)  // A message that's replied to, if it's accepted.
   | fault(NodeId, Fault)
   | retire(NodeId)
+  | join(NodeId)
   | wait
 
 pub data Step { time: Span, action: Action }

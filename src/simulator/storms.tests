@@ -88,7 +88,7 @@ pub fn storm_on(setup: Setup, seed: u32, bad_clocks: BadClocks) -> Scenario {
   scenario
 }
 
-// The same storm, with some spares, and with nodes that retire.
+// The same storm, with some spares, and with nodes that retire and join.
 pub fn with_turnover(take scenario: Scenario, seed: u32) -> Scenario {
   var rng = random.new(~seed)
   size = scenario.names.size
@@ -99,9 +99,15 @@ pub fn with_turnover(take scenario: Scenario, seed: u32) -> Scenario {
 
   for step in replace(edit scenario.steps, []) {
     scenario.steps.push(step)
-    if rng.below(30) == 0 {
-      scenario.steps.push(Step { ..step, action: :retire(rng.below(size)) })
+    node = rng.below(size)
+    changes: List<Action> = match rng.below(30) {
+      0 => [:retire(node)]
+      1 => [:retire(node), :join(node)]
+      2..=4 => [:join(node)]
+      else => []
     }
+
+    for action in changes { scenario.steps.push(Step { time: step.time, action }) }
   }
 
   scenario
