@@ -1,7 +1,7 @@
 import ./model { expected_history }
 import ./parse { parse }
 import ./scenario { Action, Scenario, Step }
-import ./storms { any_storm, minority_size, storm, storm_on }
+import ./storms { any_storm, minority_size, storm, storm_on, with_turnover }
 
 // Runs steps, with `;` between them, on the nodes a, b and c.
 fn run_steps(steps: Str) -> History { run(parse("nodes a b c\n" + steps.replace(";", "\n"))) }
@@ -265,6 +265,60 @@ test "the end of a startup wait is noticed when the members change, but not at a
     == "0@0 starting, 3@3000 already_outside, 0@4000 trusted"
 }
 
+test "a joiner is listed as kept out once after each join, however often it restarts" {
+  steps = "spares x; 0s clock x +1h; 0s join x; 2s restart x; 3s join x; 5s retire x; 5s join x"
+  expect troubles("{steps}; 9s wait")
+    == "3@10 kept_out(2, 3), 3@3000 not_outside, 3@5010 kept_out(2, 3)"
+}
+
+test "a joiner isn't admitted while it's down, or by the readings that it had before a restart" {
+  steps = "spares x; 0s crash b; 0s crash c; 2s join x; 3s crash x; 4s retire b; 4s retire c"
+  expect troubles("{steps}; 5s restart x; 7s wait") == "3@5010 admitted(1, 1)"
+}
+
+test "no wait admits a joiner, and a join doesn't make a run last longer" {
+  expect troubles("spares x; 0s cut x; 0s join x; 1h local x") == "3@3600000 refused not_a_member"
+  expect troubles("spares x; 1s join x") == ""
+}
+
+test "retiring a joiner stops its joining, and has nobody judged again" {
+  steps = "spares x; set probe-every 1h; 0s cut a; 0s restart a; 3s join x; 3007ms retire x"
+  expect troubles("{steps}; 5s wait") == "0@0 starting"
+}
+
+test "an admission holds back a member that's still in its first startup wait" {
+  alone = "0s retire b; 0s retire c"
+  expect troubles("{alone}; 0s join b; 5s wait")
+    == "1@10 admitted(1, 1), 0@10 starting, 0@1010 trusted"
+  expect troubles("{alone}; 2s join b; 5s wait") == "1@2010 admitted(1, 1)"
+}
+
+test "a probe from before a retirement gets no answer that counts, though it arrives afterward" {
+  // The probe of 10s reaches c at 13s, when c has rejoined and would outvote a together with b.
+  steps = "set probe-every 10s; 0s delay a c 3s; 9s clock b +1h; 11s clock b 0s; "
+    + "11s delay a c 5ms; 12s clock c +1h; 14s wait"
+  expect troubles_of(0, steps) == "0@13005 isolated"
+  expect troubles_of(0, "{steps}; 11s retire c; 11s join c") == "0@11000 isolated, 0@11010 starting"
+}
+
+test "an admission ends an old isolation, on disk too unless that's broken" {
+  steps = "0s clock c +1h; 1s retire c; 2s clock c 0s; 2s join c; 2010ms cut c; 2010ms restart c"
+  expect stamps("{steps}; 1m local c") == "2:60000#0"
+  expect stamps("{steps}; 1s break-disk c; 3s mend-disk c; 1m local c") == ""
+}
+
+test "being kept out isn't saved as an isolation" {
+  steps = "spares x; 0s clock x +1h; 0s join x; 1s break-disk x; 1s clock x 0s; 2s cut x"
+  expect stamps("{steps}; 2s restart x; 3s mend-disk x; 1m local x") == "3:60000#0"
+}
+
+// This is the open question in NOTES.md, and changes with it.
+test "a runaway that's the last member keeps a good joiner out, and admits one like itself" {
+  steps = "0s clock a +1h; 0s retire b; 0s retire c; 0s clock c +1h; 1s join b; 2s join c; 4s wait"
+  expect troubles(steps)
+    == "0@0 isolated, 0@0 starting, 1@1010 kept_out(1, 1), 2@2010 admitted(1, 1), 0@3010 trusted"
+}
+
 test "the longest times and the fastest clocks don't overflow" {
   age = "36500y"
   settings = ["probe-every", "max-offset", "ceiling-lead", "delay"].map(name => "set {name} {age}")
@@ -352,7 +406,45 @@ test "a minority of bad clocks can't isolate the others, or drag their stamps aw
   }
 }
 
-// The next three tests judge by true time, and not by the readings that the nodes hold.
+test "in any storm, only members stamp, are judged or are counted, and most admit each" (
+  seed: u32,
+) {
+  scenario = with_turnover(storm(seed, :everywhere), seed)
+  history = run(scenario)
+  everyone = List.filled_by(scenario.names.size, node => NodeId(node))
+  var members = Set.of(everyone).difference(scenario.spares), since = 0
+  var terms = List<(Millis, Millis, Set<NodeId>)>()
+  for note in history.notes {
+    if note.incident is :retired | :judged(:admitted(_, _)) {
+      terms.push((since, note.time, members))
+      since = note.time
+    }
+
+    is_member = members.has(note.node)
+    match note.incident {
+      :refused(_, refusal) => expect is_member == (refusal != :not_a_member)
+      :became(_, against, neighbors) =>
+        expect is_member and against <= neighbors and neighbors == members.size - 1
+      :judged(:admitted(agreeing, count)) => {
+        expect not is_member and count == members.size and agreeing <= count < 2 * agreeing
+        members.add(note.node)
+      }
+      :retired => _ = members.swap_remove(note.node)
+      else => {}
+    }
+
+    expect not members.is_empty()
+  }
+
+  terms.push((since, Int.max_value(), members))
+  for entry in history.entries {
+    expect terms.any(
+      ((from, until, nodes)) => from <= entry.time <= until and nodes.has(entry.node)
+    )
+  }
+}
+
+// The next five tests judge by true time, and not by the readings that the nodes hold.
 
 // Whether a step leaves every node in touch with the others, and its clock at most twice too fast.
 fn keeps_in_touch(step: Step, scenario: Scenario) -> Bool {
@@ -390,6 +482,19 @@ test "an isolated runaway stamps nothing in any storm that leaves its clock far 
   scenario.steps.retain(step => step.action is not :fault(0, :set_clock(_)))
   scenario.steps.insert(0, Step { time: 0, action: :fault(0, :set_clock(year)) })
   expect run(scenario).entries.count(entry => entry.node == 0) == 0
+}
+
+test "a runaway with a good member beside it never stamps or is admitted" (seed: u32) {
+  var scenario = with_turnover(storm(seed, :everywhere), seed)
+  if scenario.names.size == 1 { return }
+
+  // Node 1 stays a member, and node 0 is the runaway.
+  _ = scenario.spares.swap_remove(1)
+  scenario.steps.retain(step => step.action is not :fault(0, :set_clock(_)) | :retire(1))
+  scenario.steps.insert(0, Step { time: 0, action: :fault(0, :set_clock(365 * 86_400_000)) })
+  history = run(scenario)
+  expect not history.entries.any(entry => entry.node == 0)
+  expect not history.notes.any(note => note.node == 0 and note.incident is :judged(:admitted(_, _)))
 }
 
 // Adds a step, this long after the last one.
@@ -443,6 +548,31 @@ test "once any storm is mended all rejoin, and new runaways alone are stopped" (
 
   until_too_far = scenario.settings.max_offset + scenario.delay + 1
   expect who_stamps(scenario, until_too_far + until_heard) == everyone[first_good..]
+}
+
+test "once any storm is mended, every node that joins is admitted, and all stamp" (seed: u32) {
+  var scenario = with_turnover(storm(seed, :everywhere), seed)
+  mend_everything(edit scenario)
+  everyone = List.filled_by(scenario.names.size, node => NodeId(node))
+  for node in everyone { then(edit scenario, 0, :join(node)) }
+
+  // Each round admits at least one, and then the others need a round to hear the last.
+  until_heard = scenario.probe_every + 2 * scenario.delay
+  expect who_stamps(scenario, everyone.size * until_heard) == everyone
+}
+
+test "the storms reach every way that retiring and joining can go" {
+  setup = each(storms.Setup.all)
+  var seen = Set<Text>()
+  for seed in 0..10 {
+    for note in run(with_turnover(storm_on(setup, u32(seed), :everywhere), u32(seed))).notes {
+      if note.incident is :judged(verdict) { seen.add("{verdict}".cut('(').0) }
+      if note.incident is :ignored(obstacle) { seen.add(obstacle.name) }
+    }
+  }
+
+  expect seen.keys().sorted()
+    == ["admitted", "already_outside", "kept_out", "last_member", "not_outside"]
 }
 
 test "the storms reach every refusal" {
