@@ -102,6 +102,18 @@ pub fn Evidence.against(self, now: Now, max_offset: Millis) -> Int {
 
 pub fn Evidence.unheard(self) -> Int { @neighbors - @readings.count(held => held is not none) }
 
+// No more have been heard than there are neighbors.
+pub proof fn only_neighbors_are_heard(readings: [Reading?], is_neighbor: [Bool]) {
+  require is_neighbor.size == readings.size
+  require every peer, held in readings { held is none or is_neighbor[peer] }
+
+  claim readings.count(held => held is not none) <= is_neighbor.count(flag => flag)
+
+  if readings.size > 0 {
+    only_neighbors_are_heard(readings[..readings.size - 1], is_neighbor[..readings.size - 1])
+  }
+}
+
 // Each neighbor that has been heard either agrees or disagrees.
 pub proof fn counts_add_up(readings: [Reading?], now: Now, max_offset: Int) {
   claim readings.count(held => held is not none)

@@ -11,7 +11,8 @@
 part isolation
 
 import ./evidence {
-  Evidence, Now, Reading, count_against, count_for, counts_add_up, is_against, true_offset,
+  Evidence, Now, Reading, count_against, count_for, counts_add_up, is_against,
+  only_neighbors_are_heard, true_offset,
 }
 import ./hybrid_clock { HybridClock }
 import ./refusal { Refusal }
@@ -173,7 +174,9 @@ pub spec fn may_stamp(node: Node, now: Now) -> Bool {
 pub fn Node.standing(self, now: Now) -> Standing {
   claim (result == :isolated) == is_outvoted(self, now)
   claim (result == :trusted) == may_stamp(self, now)
+  claim if is_backed(self, now) { result == :trusted }
 
+  proof only_neighbors_are_heard(@evidence.readings, @evidence.is_neighbor)
   proof counts_add_up(@evidence.readings, now, @clock.settings.max_offset)
   against = @against(now)
   half = @evidence.neighbors / 2
@@ -227,6 +230,7 @@ pub fn Node.verdict(self, now: Now) -> Verdict? {
   claim (result is some(:admitted(_, _))) == is_welcome(self, now)
   claim (result is some(:kept_out(_, _))) == is_outvoted(self, now)
 
+  proof only_neighbors_are_heard(@evidence.readings, @evidence.is_neighbor)
   proof counts_add_up(@evidence.readings, now, @clock.settings.max_offset)
   members = @evidence.neighbors
   against = @against(now)

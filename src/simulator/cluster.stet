@@ -1,7 +1,8 @@
 // Runs a scenario: it carries packets between the machines, applies the faults and keeps a history.
 import ../core/evidence { Now }
 import ../core/node {
-  Answer, Probe, Standing, answer, has_heard_nobody, has_kept, is_news, is_reviewed, may_stamp,
+  Answer, Probe, Standing, answer, has_forgotten, has_heard_nobody, has_kept, is_news, is_reviewed,
+  is_welcome, may_stamp,
 }
 import ../core/settings { Settings }
 import ../core/stamp { Millis, Stamp }
@@ -38,6 +39,13 @@ type Cluster {
 
   claim every method {
     @settings == old @settings and @servers.size == old @servers.size
+  }
+
+  // Each node's neighbors are the other members, so no other clock counts for it or against it.
+  claim every node, server in @servers {
+    every peer, other in @servers {
+      server.machine.is_neighbor.get(peer) == (peer != node and other.machine.role == :member)
+    }
   }
 
   // The history has just the stamps that each machine has issued, in the order it issued them.
@@ -80,6 +88,13 @@ pub spec fn is_sound(entry: Entry, settings: Settings) -> Bool {
 
 // Returns a server that's up. If it's a member, it has just found that its neighbors agree with it.
 fn Server.new(scenario: Scenario, node: NodeId) -> Server {
+  claim result.machine.settings == scenario.settings and result.machine.issued.size == 0
+  claim result.machine.role == if scenario.spares.has(node) { Role.outside } else { Role.member }
+  claim result.machine.is_neighbor.size == scenario.names.size
+  claim every peer, flag in result.machine.is_neighbor {
+    flag == (peer != node and not scenario.spares.has(peer))
+  }
+
   size = scenario.names.size
   role: Role = if scenario.spares.has(node) { :outside } else { :member }
   is_neighbor = List.filled_by(size, peer => peer != node and not scenario.spares.has(peer))
@@ -133,19 +148,84 @@ fn Cluster.review(edit self, node: NodeId, now: Now) {
   @note(node, incident)
 }
 
+// Whether a server is as up or down as it was, with the same clock and readings.
+spec fn sees_the_same(before: Server, after: Server) -> Bool {
+  after.clock == before.clock and after.machine.node?.evidence == before.machine.node?.evidence
+}
+
+spec fn is_only_reviewed(before: Cluster, after: Cluster) -> Bool {
+  after.time == before.time
+    and after.servers.size == before.servers.size
+    and every node, server in after.servers {
+      sees_the_same(before.servers[node], server)
+        and server.machine.role == before.servers[node].machine.role
+    }
+}
+
 fn Cluster.review_all(edit self) {
-  for node in 0..@servers.size { @review(node, @now(node)) }
+  claim is_only_reviewed(old self, self)
+  claim every node in 0..@servers.size {
+    if @now(node) returns _ { has_reviewed(self, node) }
+  }
+
+  for node in 0..@servers.size {
+    invariant is_only_reviewed(old self, self)
+    invariant every done in 0..node {
+      if @now(done) returns _ { has_reviewed(self, done) }
+    }
+
+    @review(node, @now(node))
+  }
+}
+
+// Whether a server has learned whether a node is a member, and has forgotten its reading of it.
+spec fn was_told(before: Server, after: Server, node: NodeId, is_member: Bool) -> Bool {
+  (was, machine) = (before.machine, after.machine)
+  machine.settings == was.settings
+    and machine.role == was.role
+    and machine.issued == was.issued
+    and (machine.node is not some(running)
+      or (was.node is some(ran) and has_forgotten(ran, running, node)))
+    and machine.is_neighbor.size == was.is_neighbor.size
+    and every peer, flag in machine.is_neighbor {
+      flag == if peer == node { is_member } else { was.is_neighbor[peer] }
+    }
 }
 
 // Tells all the others at once whether this node is a member, whatever is cut or down.
 fn announce(edit servers: List<Server>, node: NodeId, is_member: Bool) {
+  claim servers.size == (old servers).size
+  claim every other, server in servers {
+    if other == node {
+      identical(server, (old servers)[other])
+    } else {
+      was_told((old servers)[other], server, node, is_member)
+    }
+  }
+
   for other in 0..servers.size {
+    invariant servers.size == (old servers).size
+    invariant every i, server in servers {
+      if i == node or i >= other {
+        identical(server, (old servers)[i])
+      } else {
+        was_told((old servers)[i], server, node, is_member)
+      }
+    }
+
     if other != node { servers[other].machine.set_neighbor(node, is_member) }
   }
 }
 
 // Admits a joiner if most members agree with it, and lists the first time that most disagree.
 fn Cluster.consider(edit self, node: NodeId) {
+  claim @time == old @time and sees_the_same(old @servers[node], @servers[node])
+  claim if old @role(node) == :joining { has_reviewed(self, node) }
+  claim if old @role(node) == :joining {
+    (@role(node) == :member)
+      == (old @servers[node].machine.node is some(was) and is_welcome(was, @now(node)))
+  }
+
   now = @now(node)
   edit server = @servers[node]
   verdict = server.machine.consider(now) else return
@@ -167,6 +247,9 @@ fn Cluster.consider(edit self, node: NodeId) {
 
 // Judges a node whose readings or clock may have changed.
 fn Cluster.judge(edit self, node: NodeId, now: Now) {
+  claim @time == old @time and sees_the_same(old @servers[node], @servers[node])
+  claim if now == @now(node) { has_reviewed(self, node) }
+
   if @role(node) == :joining { @consider(node) } else { @review(node, now) }
 }
 
