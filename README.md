@@ -8,9 +8,11 @@ It takes traffic and clock faults, and prints the history in stamp order, with e
 - Before it stamps, a node makes sure that a **ceiling** on its disk covers the stamp. After a crash
   it goes on from that ceiling, whatever its wall clock says.
 - Nodes **probe** each other's wall clocks. One that most of its neighbors disagree with is
-  **isolated**, and issues no stamps until at least half of them agree with it. Its disk remembers
-  that, so a restart doesn't free it. Any other node is **starting**, and issues none either, while
-  more of its neighbors disagree with it than agree.
+  **isolated**, and issues no stamps until at least half of them, and at least one, agree with it.
+  Its disk remembers that, so a restart doesn't free it. Any other node is **starting**, and issues
+  none either, while more of its neighbors disagree with it than agree.
+- A node is a **member**, **joining** or **outside**. Only members stamp, and a node's **neighbors**
+  are the other members.
 
 **A limit:** a node whose disk doesn't say that it was isolated, and that hears nobody after a
 restart, still stamps once its startup wait is over, however wrong its clock is. Its clock may have
@@ -42,10 +44,48 @@ WALL is what the node's clock showed, and TRUE is the simulation's time, which n
 faults. The exit code is 0 for any run, refusals or not, 1 for a mistake in the scenario, 2 for a
 bad command line or unreadable input, 3 if output was lost, and 141 if a pipe's reader went away.
 
+## Replacing a server
+**A dead member keeps its vote until it's retired.** Its last answer stands, and it counts as a
+neighbor. So with one of three dead, a drifting survivor is never isolated. Retire the dead one, and
+have a spare join:
+
+    $ cat examples/replacement.txt
+    nodes a b c
+    spares d
+
+    0s     crash b             # b is dead, but keeps its vote.
+    1s     retire b
+    2s     join d
+    3s     drift a +100%       # c alone couldn't have outvoted a while b was a member.
+    5s     local a
+    5s     local d
+    $ tmp/main examples/replacement.txt
+    History, in stamp order
+    STAMP    NODE   WALL   TRUE  EVENT
+    5.000#0  d     5.000  5.000  local event
+
+    Refusals and faults, in the order they happened
+     TRUE  NODE  INCIDENT
+    0.000  b     crashed
+    1.000  b     retired
+    2.000  d     joining
+    2.010  d     admitted: 2 of 2 members agree
+    3.000  a     drift set to +100%
+    4.010  a     ISOLATED: 2 of 2 neighbors disagree
+    5.000  a     REFUSED local event: the node is isolated
+
+    1 stamped, 1 refused, 0 lost. Wall clocks alone would show 0 messages received before being sent.
+
+A joiner is admitted once more than half of the members agree with its clock, and never by waiting.
+Dead members count there too, so retire them first. If most disagree, it's listed as `KEPT OUT`, and
+goes on joining. A change of members holds everywhere at once, whatever is cut or down: how real
+servers would agree on one isn't simulated.
+
 ## Scenarios
-`nodes a b c` names the nodes, before any step that uses them, and `#` begins a comment. A step is a
-time, such as `0s`, `250ms` or `1h30m`, and then one of the following. Steps may come in any order.
-A run ends when its last step is done and its last message has arrived.
+`nodes a b c` names members, and at least one is needed. `spares d e` names nodes that begin
+outside. Name a node before any step that uses it. `#` begins a comment. A step is a time, such as
+`0s`, `250ms` or `1h30m`, and then one of the following. Steps may come in any order. A run ends
+when its last step is done and its last message has arrived.
 
 A line ends with LF, CR LF or a lone CR. A name is any word with no control character (U+0000 to
 U+001F, or U+007F to U+009F). Look-alikes, such as a Latin and a Cyrillic `a`, or names that differ
@@ -62,6 +102,8 @@ by a zero-width space, aren't detected.
 | `break-disk a`, `mend-disk a` | a can't save a ceiling or an isolation, or can again |
 | `cut a b`, `heal a b` | The link is cut or healed, both ways. Without b, all of a's links are |
 | `delay a b 300ms` | What a sends to b takes this long from now on |
+| `retire a` | a goes outside, up or down, and keeps its disk and clock. It's ignored if a is the last member, or is already outside |
+| `join a` | a starts from its disk, even if it was down, and probes the members until it's admitted. It's ignored unless a is outside |
 | `wait` | Nothing, but the run lasts until then |
 
 A line such as `set max-offset 250ms` changes a setting for the whole run.
@@ -71,7 +113,7 @@ A line such as `set max-offset 250ms` changes a setting for the whole run.
 | `max-offset` | 500ms | How far clocks may differ, and how far in the future a message's stamp may be |
 | `ceiling-lead` | 100ms | How far past the wall clock a new ceiling is put. If `max-offset` is less, that's used instead |
 | `startup-wait` | 2s | The longest that a restarted node waits, by its own clock, to hear that half its neighbors agree. One that was isolated waits with no limit |
-| `probe-every` | 1s | How often each node probes all the others |
+| `probe-every` | 1s | How often each node that isn't outside probes its neighbors |
 | `delay` | 5ms | Each link's delay at the start |
 
 Every probe is simulated, so a day on a dozen nodes takes about 2 s even with no traffic. A run
@@ -82,22 +124,29 @@ and 2 GB.
 
 ## What's proved, and what's tested
 **Proved of a simulated machine and the node on it,** for any settings, clock readings, messages,
-restarts and disk failures:
+restarts, disk failures and changes of members:
 
 - An accepted message's receipt is stamped later than the stamp that the message carries.
-- A node's stamps strictly increase, across restarts and backward jumps.
+- A node's stamps strictly increase, across restarts, backward jumps, retiring and rejoining.
+- A non-member refuses every event, and gives that as its reason. No crash, restart or disk fault
+  changes whether a machine is a member, or who its neighbors are.
+- When a joiner is considered, it's admitted just if it's up and more than half of its neighbors
+  agree with it, by the readings it holds. It's then trusted, and any old isolation is over. Nothing
+  else makes it a member.
 - A stamp more than `max-offset` past the receiver's wall clock is refused. No refusal changes the
   node's clock or its disk.
 - A node issues no stamp while more of its neighbors disagree with it than agree, by the readings it
   holds. Nor does it during its startup wait, until at least half of them agree with it.
-- A node that finds most of its neighbors against it issues no stamp until at least half of them
-  agree, through any crashes and restarts while its disk works. Once they do, it forgets that.
+- A member that finds most of its neighbors against it issues no stamp until at least half of them,
+  and at least one, agree, through any crashes and restarts while its disk works. Once they do, it
+  forgets that.
 - A working disk is always up to date with a running node's isolation, and a broken one keeps what
   it had. A restart goes by the disk alone.
-- Nothing else is refused by a node that's up and has a working disk.
-- A node has one place for each neighbor's reading, and a restart empties them all. An answer is
-  kept in its own neighbor's place, unless it's to a probe from an earlier boot or that neighbor has
-  answered a later probe. Then it's ignored. Nothing else changes the readings.
+- Nothing else is refused by a member that's up and has a working disk.
+- A node holds at most one reading of each neighbor, and none of anyone else. A restart loses them
+  all, and a change of members only that of the node concerned. An answer is kept in its giver's
+  place, unless that isn't a neighbor or has answered a later probe, or the probe is from an earlier
+  boot or is marked as stale for it. Then it's ignored. Nothing else changes the readings.
 - A stamp is the earliest that will do, and never behind the wall clock. It's at most 1 ms past the
   latest of: the wall clock plus `max-offset`, the node's previous stamp, and the ceiling that it
   restarted from. Only issuing a stamp moves the ceiling.
@@ -108,8 +157,8 @@ restarts and disk failures:
 **Proved of the readings,** supposing that each neighbor's clock has kept pace with the node's
 uptime since it was read:
 
-- A node is never isolated while the clocks that are more than `max-offset` from its own are a
-  minority of the cluster, however slow the network.
+- A member is never isolated while the clocks that are more than `max-offset` from its own are a
+  minority of the members, however slow the network.
 - It's always isolated if it holds readings from most of its neighbors, and each of those clocks is
   further from its own than `max-offset` plus the round trip.
 
@@ -117,26 +166,32 @@ uptime since it was read:
 
 - Every machine follows the scenario's `max-offset`, `ceiling-lead` and `startup-wait`. A crash
   stops its node, and a restart starts one with no readings and no uptime.
-- A node takes note of whether it's isolated, or free again, after each answer that reaches it and
+- Every node's neighbors are just the other members, so no other clock counts for it or against it.
+- A member takes note of whether it's isolated, or free again, after each answer that reaches it and
   each fault that a step gives it, a jump of its clock included.
 - Each stamp that a machine issues is recorded once, and no other is. Sorting loses none, and the
   history is in stamp order.
 - Each receipt in the history has its message's sending there too, with an earlier stamp.
-- A crashed node answers no probe. An answer is addressed to the node that asked, and carries the
-  answerer's own wall clock. When it's delivered it goes to its sender's place, and no two nodes
-  share a place.
+- A crashed or outside node answers no probe. An answer is addressed to the node that asked, and
+  carries the answerer's own wall clock. When it's delivered it goes to its sender's place.
 
-**Only tested:** that each step is carried out at its time; that nothing but an answer or a fault
-changes who agrees with a node; that probes go out on time and are answered, and so that a runaway
-is noticed at all; what a drifting clock reads; that packets arrive when they're due, as they were
-sent; which reason a refusal gives; that the history that's handed over is whole, with every refusal
-and loss, so that no message vanishes; and reading and printing.
+**Only tested:** that each step is carried out at its time; which `retire` and `join` steps are
+ignored, and so that a member always remains; that members are judged again, and joiners considered,
+at the right moments and in order; that an answer to a probe from before a retirement stays stale
+after a rejoining; that nothing but an answer, a fault or a change of members changes who agrees
+with a node; that probes go out on time and are answered, and so that a runaway is noticed at all;
+what a drifting clock reads; that packets arrive when they're due, as they were sent; which reason a
+refusal gives; that the history that's handed over is whole, with every refusal and loss, so that no
+message vanishes; and reading and printing.
 
 Besides examples, the tests run generated storms of faults, on 1 to 12 nodes with varied settings. A
 storm's whole history has to equal a plain model's, and its printed lines are read back. Judged by
 true time, runaways that can reach a good majority have to be stopped, an isolated one has to stay
 stopped, a bad minority mustn't isolate the others or drag their stamps away, and every node has to
 rejoin once all is mended.
+
+Storms also run with spares, retirements and joins, against the same model. There only members may
+stamp, a runaway beside a good member is never admitted, and once all is mended every joiner is.
 
 **Checked at run time:** arithmetic overflow and indexes. The proofs are about calls that return,
 and don't show that a run ends. A simulated disk write either happens whole or fails, and nodes
