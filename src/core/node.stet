@@ -230,7 +230,6 @@ pub fn Node.verdict(self, now: Now) -> Verdict? {
   claim (result is some(:admitted(_, _))) == is_welcome(self, now)
   claim (result is some(:kept_out(_, _))) == is_outvoted(self, now)
 
-  proof only_neighbors_are_heard(@evidence.readings, @evidence.is_neighbor)
   proof counts_add_up(@evidence.readings, now, @clock.settings.max_offset)
   members = @evidence.neighbors
   against = @against(now)

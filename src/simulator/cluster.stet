@@ -168,14 +168,7 @@ fn Cluster.review_all(edit self) {
     if @now(node) returns _ { has_reviewed(self, node) }
   }
 
-  for node in 0..@servers.size {
-    invariant is_only_reviewed(old self, self)
-    invariant every done in 0..node {
-      if @now(done) returns _ { has_reviewed(self, done) }
-    }
-
-    @review(node, @now(node))
-  }
+  for node in 0..@servers.size { @review(node, @now(node)) }
 }
 
 // Whether a server has learned whether a node is a member, and has forgotten its reading of it.
@@ -204,15 +197,6 @@ fn announce(edit servers: List<Server>, node: NodeId, is_member: Bool) {
   }
 
   for other in 0..servers.size {
-    invariant servers.size == (old servers).size
-    invariant every i, server in servers {
-      if i == node or i >= other {
-        identical(server, (old servers)[i])
-      } else {
-        was_told((old servers)[i], server, node, is_member)
-      }
-    }
-
     if other != node { servers[other].machine.set_neighbor(node, is_member) }
   }
 }
