@@ -146,7 +146,9 @@ restarts, disk failures and changes of members:
 - A node holds at most one reading of each neighbor, and none of anyone else. A restart loses them
   all, and a change of members only that of the node concerned. An answer is kept in its giver's
   place, unless that isn't a neighbor or has answered a later probe, or the probe is from an earlier
-  boot or is marked as stale for it. Then it's ignored. Nothing else changes the readings.
+  boot or has become stale. Then it's ignored. Nothing else changes the readings.
+- When a node learns that another has retired or been admitted, all its probes so far become stale
+  for that one, for good. No probe is stale when it's made.
 - A stamp is the earliest that will do, and never behind the wall clock. It's at most 1 ms past the
   latest of: the wall clock plus `max-offset`, the node's previous stamp, and the ceiling that it
   restarted from. Only issuing a stamp moves the ceiling.
@@ -177,12 +179,12 @@ uptime since it was read:
 
 **Only tested:** that each step is carried out at its time; which `retire` and `join` steps are
 ignored, and so that a member always remains; that members are judged again, and joiners considered,
-at the right moments and in order; that an answer to a probe from before a retirement stays stale
-after a rejoining; that nothing but an answer, a fault or a change of members changes who agrees
-with a node; that probes go out on time and are answered, and so that a runaway is noticed at all;
-what a drifting clock reads; that packets arrive when they're due, as they were sent; which reason a
-refusal gives; that the history that's handed over is whole, with every refusal and loss, so that no
-message vanishes; and reading and printing.
+at the right moments and in order; that nothing else makes a probe stale; that nothing but an
+answer, a fault or a change of members changes who agrees with a node; that probes go out on time
+and are answered, and so that a runaway is noticed at all; what a drifting clock reads; that packets
+arrive when they're due, as they were sent; which reason a refusal gives; that the history that's
+handed over is whole, with every refusal and loss, so that no message vanishes; and reading and
+printing.
 
 Besides examples, the tests run generated storms of faults, on 1 to 12 nodes with varied settings. A
 storm's whole history has to equal a plain model's, and its printed lines are read back. Judged by

@@ -42,6 +42,12 @@ pub type Node {
   claim every method { @probes >= old @probes }
   claim every method except [review] { @was_isolated == old @was_isolated }
 
+  // A probe that has become stale for a peer stays so, and a new probe is stale for nobody.
+  claim every method {
+    every peer, stale in @evidence.stale_probes { stale >= (old @evidence).stale_probes[peer] }
+  }
+  claim every stale in @evidence.stale_probes { stale <= @probes }
+
 pub spec fn has_heard_nobody(node: Node) -> Bool {
   every held in node.evidence.readings { held is none }
 }
