@@ -57,8 +57,10 @@ pub type Evidence {
   pub readonly neighbors: Size,
   pub readonly readings: List<Reading?>,
   pub readonly stale_probes: List<Int>,  // How many were made before it last became a neighbor.
+  heard: Size = 0,
 }
   claim @is_neighbor.size == @readings.size and @neighbors == @is_neighbor.count(flag => flag)
+  claim @heard == @readings.count(held => held is not none)
   claim @stale_probes.size == @readings.size
   claim every method { @readings.size == old @readings.size }
 
@@ -81,6 +83,7 @@ pub fn Evidence.new(is_neighbor: [Bool]) -> Evidence {
 pub fn Evidence.record(edit self, peer: Size, reading: Reading) {
   if not @is_neighbor[peer] or reading.probe_number <= @stale_probes[peer] { return }
   if @readings[peer] is some(held) and held.probe_number > reading.probe_number { return }
+  if @readings[peer] is none { @heard += 1 }
   @readings[peer] = reading
 }
 
@@ -90,6 +93,7 @@ pub fn Evidence.set_neighbor(edit self, peer: Size, is_neighbor: Bool, probes_so
   if @is_neighbor[peer] { @neighbors -= 1 }
   if is_neighbor { @neighbors += 1 }
   @is_neighbor[peer] = is_neighbor
+  if @readings[peer] is not none { @heard -= 1 }
   @readings[peer] = none
   @stale_probes[peer] = probes_so_far
 }
@@ -100,7 +104,7 @@ pub fn Evidence.against(self, now: Now, max_offset: Millis) -> Int {
   @readings.count(held => held is some(reading) and reading.disagrees(now, max_offset))
 }
 
-pub fn Evidence.unheard(self) -> Int { @neighbors - @readings.count(held => held is not none) }
+pub fn Evidence.unheard(self) -> Int { @neighbors - @heard }
 
 // No more have been heard than there are neighbors.
 pub proof fn only_neighbors_are_heard(readings: [Reading?], is_neighbor: [Bool]) {
