@@ -1,14 +1,17 @@
 # Notes
 
 ## Open questions
-- **Should an isolated member's clock count toward admitting a joiner?** It does, like any member's.
-  So if a runaway is the last member, a joiner with a true clock is kept out until the runaway is
-  mended, and one that shares the runaway's error is admitted, and then frees it.
+- **May a shut-down stop short of the wall clock?** The ticket lowers the ceiling to the wall clock's
+  reading. But a node's last stamp can be later than that, after a backward jump, a message from a
+  fast neighbor or a restart, and its next stamp could then repeat or go back. Rule 2 comes first,
+  so the ceiling falls no lower than the last stamp's time, and the line gives how far it really
+  fell. A node that hasn't stamped since it started gives nothing back: its disk doesn't say which
+  stamps under the ceiling it has issued.
 
 ## Rules that must always hold
 1. An accepted message's receipt is stamped later than its sending.
-2. A node's stamps strictly increase, across restarts and backward clock jumps, and however often it
-   retires and rejoins.
+2. A node's stamps strictly increase, across shut-downs, restarts and backward clock jumps, and
+   however often it retires and rejoins.
 3. A stamp too far in the future is refused, and moves neither the receiver's clock nor its ceiling.
 4. No node stamps while more of its neighbors disagree with its clock than agree, by their latest
    answers since it started. A neighbor that hasn't answered does neither.
@@ -22,6 +25,8 @@
 9. Only members stamp, and only members' clocks count for or against a node.
 10. A joiner becomes a member only when most members agree with it, through any crashes, restarts
     and disk faults.
+11. A shut-down never raises a ceiling, and never changes a broken disk.
+12. A node that has been shut down stamps nothing until it's started again.
 
 ## Other rules that a user would notice
 - An isolated or starting node refuses every event, receipts included. A refused message is dropped,
@@ -52,6 +57,7 @@
   a crashed node is listed as refused.
 - Messages are numbered as they're attempted, so a refused send uses up a number.
 - A crashed node neither sends probes nor answers them.
+- Apart from the ceiling, a shut-down is a crash, and all that's said here of crashes holds for it.
 - Rounds of probes go by true time, so even a node whose clock has stopped sends them.
 - A clock's reading is rounded down to the millisecond, but a change of drift loses no fraction.
 - If a setting is given twice, the last one holds for the whole run.
@@ -102,3 +108,6 @@ The owner has decided these:
   in which the ceiling was saved, or just after, at a clock that's a little slow.
 - A refusal has no stamp, so refusals follow the stamped events in a list of their own, in the order
   in which they happened.
+- An isolated member's clock counts toward admitting a joiner, like any member's. So if a runaway is
+  the last member, a joiner with a true clock is kept out until the runaway is mended, and one that
+  shares the runaway's error is admitted, and then frees it.

@@ -81,6 +81,10 @@ Dead members count there too, so retire them first. If most disagree, it's liste
 goes on joining. A change of members holds everywhere at once, whatever is cut or down: how real
 servers would agree on one isn't simulated.
 
+**Mend a last member's clock before others join it.** A member's clock counts toward admitting a
+joiner even while it's isolated. So a runaway that's left alone keeps a good joiner out, and admits
+one that shares its error, which then frees it.
+
 ## Scenarios
 `nodes a b c` names members, and at least one is needed. `spares d e` names nodes that begin
 outside. Name a node before any step that uses it. `#` begins a comment. A step is a time, such as

@@ -312,7 +312,7 @@ test "being kept out isn't saved as an isolation" {
   expect stamps("{steps}; 2s restart x; 3s mend-disk x; 1m local x") == "3:60000#0"
 }
 
-// This is the open question in NOTES.md, and changes with it.
+// The owner has decided on this, and README.md warns of it.
 test "a runaway that's the last member keeps a good joiner out, and admits one like itself" {
   steps = "0s clock a +1h; 0s retire b; 0s retire c; 0s clock c +1h; 1s join b; 2s join c; 4s wait"
   expect troubles(steps)
