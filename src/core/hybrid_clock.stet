@@ -56,6 +56,15 @@ pub fn HybridClock.confirm_saved(edit self, ceiling: Millis) {
   @ceiling = ceiling
 }
 
+// Returns the ceiling to leave on disk at a planned stop. Once that's saved, this clock mustn't be
+// used again.
+pub fn HybridClock.ceiling_to_leave(self, wall: Millis) -> Millis {
+  claim @last.time <= result <= @ceiling
+
+  // Stamps can be ahead of the wall clock, and a restart would repeat any that weren't covered.
+  min(@ceiling, max(wall, @last.time))
+}
+
 // Stamps an event, or fails with a Refusal.
 pub fn HybridClock.stamp(edit self, wall: Millis, received: Stamp?) -> Stamp {
   claim if succeeds { result > old @last and @last == result }

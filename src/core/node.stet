@@ -252,6 +252,9 @@ pub fn Node.ceiling_to_save(self, now: Now, received: Stamp?) -> Millis? {
 
 pub fn Node.confirm_saved(edit self, ceiling: Millis) { @clock.confirm_saved(ceiling) }
 
+// Its standing doesn't matter here, since even a runaway clock can't raise the ceiling this way.
+pub fn Node.ceiling_to_leave(self, now: Now) -> Millis { @clock.ceiling_to_leave(now.wall) }
+
 // Stamps an event, or fails with a Refusal.
 pub fn Node.stamp(edit self, now: Now, received: Stamp?) -> Stamp {
   claim if not may_stamp(old self, now) { fails }

@@ -49,17 +49,16 @@ pub type Machine {
 
   claim every method { @settings == old @settings }
   claim every method except [boot] { @boots == old @boots }
-  claim every method except [crash, boot] { (@node is none) == (old @node is none) }
+  claim every method except [crash, shut_down, boot] { (@node is none) == (old @node is none) }
 
   // Only an answer, a restart or a change of neighbors changes the readings.
   claim every method except [hear, boot, set_neighbor] {
     if @node is some(after) { old @node is some(was) and after.evidence == was.evidence }
   }
 
-  // Only a stamp moves the ceiling, and only a stamp or a restart moves the clock.
-  claim every method except [stamp] {
-    @saved_ceiling == old @saved_ceiling and @highest_wall == old @highest_wall
-  }
+  // Only a stamp or a shut-down moves the ceiling, and only a stamp or a restart moves the clock.
+  claim every method except [stamp, shut_down] { @saved_ceiling == old @saved_ceiling }
+  claim every method except [stamp] { @highest_wall == old @highest_wall }
 
   claim every method except [stamp, boot] {
     if @node is some(after) { old @node is some(was) and after.clock == was.clock }
@@ -84,9 +83,9 @@ pub type Machine {
 
   claim every method except [break_disk, mend_disk] { @is_disk_broken == old @is_disk_broken }
 
-  // Only a review or an admission begins or ends an isolation, or a crash or a restart while the
-  // disk is broken.
-  claim every method except [review, consider, crash, boot] {
+  // Only a review or an admission begins or ends an isolation, or going down or restarting while
+  // the disk is broken.
+  claim every method except [review, consider, crash, shut_down, boot] {
     remembers_isolation(self) == remembers_isolation(old self)
   }
 
@@ -121,6 +120,32 @@ pub fn Machine.crash(edit self) {
   claim @node is none
 
   @node = none
+}
+
+// Gives back what it can of the ceiling's lead, and goes down. Returns how far the ceiling fell, or
+// none if the machine was already down.
+pub fn Machine.shut_down(edit self, now: Now) -> Millis? {
+  claim (result is none) == (old @node is none)
+  claim if result is none { identical(self, old self) }
+  claim if result is some(fall) { fall == old @saved_ceiling - @saved_ceiling }
+
+  // It's a crash in all but the ceiling, which never rises, and stays as it is on a broken disk.
+  claim identical(self, Machine { ..old self, node: none, saved_ceiling: @saved_ceiling })
+  claim @saved_ceiling <= old @saved_ceiling
+  claim if @is_disk_broken or now.wall >= old @saved_ceiling {
+    @saved_ceiling == old @saved_ceiling
+  }
+
+  // Any other ceiling falls to the wall clock, unless the node's stamps may have passed that.
+  claim if old @node is some(was) and not @is_disk_broken and now.wall < old @saved_ceiling {
+    @saved_ceiling == max(now.wall, was.clock.last.time)
+  }
+
+  running = try @node
+  before = @saved_ceiling
+  if not @is_disk_broken { @saved_ceiling = running.ceiling_to_leave(now) }
+  @node = none
+  before - @saved_ceiling
 }
 
 // Starts a node from what's on disk, in place of any that was running.

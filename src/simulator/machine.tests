@@ -32,3 +32,39 @@ test "a refused stamp doesn't come back after a restart" {
   machine.boot()
   expect machine.stamp(at(1000), none) == Stamp { time: 1000 }
 }
+
+// How far a ceiling of 1100 falls at this reading, if the last stamp was at 1000.
+fn fall_at(wall: Millis) -> Millis? {
+  var machine = lone_machine()
+  _ = machine.stamp(at(1000), none)
+  machine.shut_down(at(wall))
+}
+
+test fall_at {
+  60_000  => 0
+  1100    => 0
+  1099    => 1
+  1000    => 100
+  999     => 100
+  -60_000 => 100
+}
+
+test "a shut-down leaves a stamp that's ahead of the wall clock under the ceiling" {
+  var machine = lone_machine()
+  expect machine.stamp(at(1000), Stamp { time: 1060 }) == Stamp { time: 1060, counter: 1 }
+  expect machine.shut_down(at(1010)) == 40
+  expect machine.shut_down(at(1010)) is none
+  expect machine.stamp(at(1010), none) fails :down
+  machine.boot()
+  expect machine.stamp(at(1020), none) == Stamp { time: 1061 }
+}
+
+test "a shut-down leaves an earlier boot's stamps under the ceiling" {
+  var machine = lone_machine()
+  expect machine.stamp(at(1000), none) == Stamp { time: 1000 }
+  expect machine.stamp(at(1000), Stamp { time: 1100 }) == Stamp { time: 1100, counter: 1 }
+  machine.boot()
+  expect machine.shut_down(at(1010)) == 0
+  machine.boot()
+  expect machine.stamp(at(1020), none) == Stamp { time: 1101 }
+}
