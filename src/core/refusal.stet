@@ -6,5 +6,5 @@ pub type Refusal =
   | ceiling_not_saved
   | isolated
   | starting  // Too few neighbors agree with the node so far.
-  | down      // The node has crashed.
+  | down      // The node has crashed, or been shut down.
   | not_a_member

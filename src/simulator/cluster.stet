@@ -399,6 +399,12 @@ fn Cluster.inject(edit self, node: NodeId, fault: Fault) {
   @judge(node, @now(node))
 }
 
+fn Cluster.shut_down(edit self, node: NodeId) {
+  now = @now(node)
+  fall = @servers[node].machine.shut_down(now) else return @note(node, :ignored(:already_down))
+  @note(node, :shut_down(fall))
+}
+
 fn Cluster.retire(edit self, node: NodeId) {
   if @role(node) == :outside { return @note(node, :ignored(:already_outside)) }
   was_member = @role(node) == :member
@@ -424,7 +430,7 @@ fn Cluster.join(edit self, node: NodeId) {
 }
 
 fn Cluster.act(edit self, action: Action) {
-  claim if action is :fault(node, :crash) { @servers[node].machine.node is none }
+  claim if action is :fault(node, :crash) | :shut_down(node) { @servers[node].machine.node is none }
   claim if action is :fault(node, _) { has_reviewed(self, node) }
 
   // A restart begins the startup wait afresh, even on a node that was up.
@@ -435,6 +441,7 @@ fn Cluster.act(edit self, action: Action) {
     :send(from, to) => @send(:plain, from, to)
     :request(from, to) => @send(:request, from, to)
     :fault(node, fault) => @inject(node, fault)
+    :shut_down(node) => @shut_down(node)
     :retire(node) => @retire(node)
     :join(node) => @join(node)
     :wait => {}

@@ -21,7 +21,7 @@ fn troubles(steps: Str) -> Text {
       :became(standing, _, _) => "{standing}"
       :ignored(obstacle) => "{obstacle}"
       :judged(verdict) => "{verdict}"
-      :fault(_) | :retired | :joining => continue
+      :fault(_) | :shut_down(_) | :retired | :joining => continue
     }
 
     seen.push("{note.node}@{note.time} {what}")

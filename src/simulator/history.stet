@@ -14,7 +14,7 @@ pub type Event = local | sending(Message) | receipt(Message, sent: Stamp, sender
 pub data Entry { time: Millis, node: NodeId, wall: Millis, stamp: Stamp, event: Event }
 
 // Why a step couldn't apply.
-pub type Obstacle = last_member | already_outside | not_outside
+pub type Obstacle = already_down | last_member | already_outside | not_outside
 
 // Something that has no stamp.
 pub type Incident =
@@ -22,6 +22,7 @@ pub type Incident =
   | lost(Message)
   | fault(Fault)
   | became(Standing, against: Int, neighbors: Int)
+  | shut_down(ceiling_fall: Millis)
   | retired
   | joining
   | judged(Verdict)

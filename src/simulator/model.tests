@@ -278,6 +278,22 @@ fn World.suffer(edit self, node: Size, fault: Fault) {
   @list_standing(node)
 }
 
+fn World.shut_down(edit self, node: Size) {
+  if not @servers[node].is_up { return @note(node, :ignored(:already_down)) }
+
+  wall = @wall(node)
+  edit server = @servers[node]
+  server.is_up = false
+  var fall = 0
+  if server.ceiling is some(ceiling) and ceiling > wall and not server.is_disk_broken {
+    last = server.last else panic("a node with a ceiling has stamped")
+    fall = min(ceiling - wall, ceiling - last.time)
+    server.ceiling = ceiling - fall
+  }
+
+  @note(node, :shut_down(fall))
+}
+
 fn World.members_changed(edit self) {
   for node in 0..@servers.size { @list_standing(node) }
   @remember_isolations()
@@ -345,6 +361,7 @@ pub fn expected_history(scenario: Scenario) -> History {
       :send(from, to) => world.send(:plain, from, to)
       :request(from, to) => world.send(:request, from, to)
       :fault(node, fault) => world.suffer(node, fault)
+      :shut_down(node) => world.shut_down(node)
       :retire(node) => world.retire(node)
       :join(node) => world.join(node)
       :wait => {}

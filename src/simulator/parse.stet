@@ -63,6 +63,7 @@ fn Parser.action(self, words: [Str]) -> Action {
     ["heal", a] => :fault(@node(a), :heal(none))
     ["heal", a, b] => :fault(@node(a), :heal(@peer(a, b)))
     ["delay", a, b, delay] => :fault(@node(a), :set_delay(@peer(a, b), span(delay)))
+    ["shut-down", a] => :shut_down(@node(a))
     ["retire", a] => :retire(@node(a))
     ["join", a] => :join(@node(a))
     ["wait"] => :wait

@@ -36,6 +36,7 @@ test action_of {
   "clock b -1.5s"    => :fault(1, :set_clock(-1500))
   "drift a +0.0001%" => :fault(0, :set_drift(1))
   "drift a -100%"    => :fault(0, :set_drift(-1_000_000))
+  "shut-down b"      => :shut_down(1)
   "retire b"         => :retire(1)
   "join b"           => :join(1)
   "crash a"          => :fault(0, :crash)

@@ -81,10 +81,13 @@ fn incident_text(incident: Incident, names: [Text]) -> Text {
     :lost(message) => "LOST {message_text(message)} to {names[message.to]}: the link is cut"
     :fault(fault) => fault_text(fault, names)
     :became(standing, against, neighbors) => standing_text(standing, against, neighbors)
+    :shut_down(0) => "shut down"
+    :shut_down(fall) => "shut down: ceiling lowered by {seconds(fall)}s"
     :retired => "retired"
     :joining => "joining"
     :judged(:admitted(agreeing, members)) => "admitted: {agreeing} of {members} members agree"
     :judged(:kept_out(against, members)) => "KEPT OUT: {against} of {members} members disagree"
+    :ignored(:already_down) => "shut-down ignored: it's already down"
     :ignored(:last_member) => "retire ignored: it's the last member"
     :ignored(:already_outside) => "retire ignored: it's already outside"
     :ignored(:not_outside) => "join ignored: it isn't outside"

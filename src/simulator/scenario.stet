@@ -20,6 +20,7 @@ pub type Action =
   | send(from: NodeId, to: NodeId)
   | request(from: NodeId, to: NodeId)  // A message that's replied to, if it's accepted.
   | fault(NodeId, Fault)
+  | shut_down(NodeId)
   | retire(NodeId)
   | join(NodeId)
   | wait
