@@ -319,6 +319,35 @@ test "a runaway that's the last member keeps a good joiner out, and admits one l
     == "0@0 isolated, 0@0 starting, 1@1010 kept_out(1, 1), 2@2010 admitted(1, 1), 0@3010 trusted"
 }
 
+test "stamps don't go back after a shut-down, though the clock has" {
+  steps = "1s local a; 1010ms clock a -1h; 1020ms shut-down a; 1020ms clock a -200ms"
+  expect stamps("{steps}; 1030ms restart a; 1050ms local a") == "0:1000#0 0:1001#0"
+  expect stamps("{steps}; 1030ms retire a; 1030ms join a; 1050ms local a") == "0:1000#0 0:1001#0"
+}
+
+test "a shut-down gives back only what a fast neighbor's message has left of the lead" {
+  steps = "set ceiling-lead 500ms; 0s clock b +300ms; 1s send b a; 1020ms shut-down a"
+  expect run_steps(steps).notes.last()?.incident == :shut_down(205)
+  expect stamps("{steps}; 1030ms restart a; 1050ms local a") == "1:1300#0 0:1300#1 0:1301#0"
+}
+
+test "after a crash, a shut-down gives back only a lead that's been saved since" {
+  (crashed, planned) = ("1s local a; 1s restart a", "1060ms shut-down a; 1060ms restart a")
+  expect stamps("{crashed}; {planned}; 1070ms local a") == "0:1000#0 0:1101#0"
+  expect stamps("{crashed}; 1050ms local a; {planned}; 1070ms local a")
+    == "0:1000#0 0:1101#0 0:1102#0"
+}
+
+test "after a shut-down, any neighbor that's within max-offset accepts a good node's message" (
+  lag: u16,
+  slack: u8,
+  lead: u16,
+) {
+  settings = "set max-offset {Int(lag) + slack}ms; set ceiling-lead {lead}ms"
+  steps = "0s clock b -{lag}ms; 1s local a; 1s shut-down a; 1s restart a; 1010ms send a b"
+  expect troubles("{settings}; {steps}") == "0@1000 starting, 0@1010 trusted"
+}
+
 test "the longest times and the fastest clocks don't overflow" {
   age = "36500y"
   settings = ["probe-every", "max-offset", "ceiling-lead", "delay"].map(name => "set {name} {age}")
@@ -444,11 +473,26 @@ test "in any storm, only members stamp, are judged or are counted, and most admi
   }
 }
 
+test "in any storm, a node that's shut down stamps nothing until it's started" (seed: u32) {
+  history = run(any_storm(seed, :everywhere))
+  for index, stop in history.notes {
+    if stop.incident is not :shut_down(_) { continue }
+    start = history.notes[index..].first_where(note => {
+      note.node == stop.node and note.incident is :fault(:restart) | :joining
+    })
+
+    until = start?.time else Int.max_value()
+    expect not history.entries.any(entry => {
+      entry.node == stop.node and stop.time < entry.time < until
+    })
+  }
+}
+
 // The next five tests judge by true time, and not by the readings that the nodes hold.
 
 // Whether a step leaves every node in touch with the others, and its clock at most twice too fast.
 fn keeps_in_touch(step: Step, scenario: Scenario) -> Bool {
-  :fault(_, fault) = step.action else return true
+  :fault(_, fault) = step.action else return step.action is not :shut_down(_)
   match fault {
     :crash | :cut(_) | :set_delay(_, _) => false
     :set_drift(drift) => drift <= 1_000_000
@@ -516,9 +560,12 @@ fn mend_everything(edit scenario: Scenario) {
       }
     }
 
-    crashed = scenario.steps.find_last_where(step => step.action == :fault(node, :crash))
+    stopped = scenario.steps.find_last_where(step => {
+      step.action == :fault(node, :crash) or step.action == :shut_down(node)
+    })
+
     restarted = scenario.steps.find_last_where(step => step.action == :fault(node, :restart))
-    if (crashed else -1) > (restarted else -1) { then(edit scenario, 0, :fault(node, :restart)) }
+    if (stopped else -1) > (restarted else -1) { then(edit scenario, 0, :fault(node, :restart)) }
   }
 }
 
@@ -561,18 +608,23 @@ test "once any storm is mended, every node that joins is admitted, and all stamp
   expect who_stamps(scenario, everyone.size * until_heard) == everyone
 }
 
-test "the storms reach every way that retiring and joining can go" {
+test "the storms reach every way that shutting down, retiring and joining can go" {
   setup = each(storms.Setup.all)
   var seen = Set<Text>()
   for seed in 0..10 {
     for note in run(with_turnover(storm_on(setup, u32(seed), :everywhere), u32(seed))).notes {
       if note.incident is :judged(verdict) { seen.add("{verdict}".cut('(').0) }
       if note.incident is :ignored(obstacle) { seen.add(obstacle.name) }
+      if note.incident is :shut_down(fall) {
+        seen.add(if fall > 0 { "fell" } else { "stayed" })
+      }
     }
   }
 
-  expect seen.keys().sorted()
-    == ["admitted", "already_outside", "kept_out", "last_member", "not_outside"]
+  expect seen.keys().sorted() == [
+    "admitted", "already_down", "already_outside", "fell", "kept_out", "last_member", "not_outside",
+    "stayed",
+  ]
 }
 
 test "the storms reach every refusal" {

@@ -46,6 +46,7 @@ fn random_action(edit rng: random.Rng, scenario: Scenario, bad_clocks: BadClocks
     3 => :fault(node, pick(edit rng, [Fault.crash, :restart, :restart, :restart]))
     4 => :fault(node, pick(edit rng, [Fault.break_disk, :mend_disk, :mend_disk]))
     5..=16 if size > 1 => link_action(edit rng, scenario, node)
+    17 if rng.below(4) == 0 => :shut_down(node)
     else => :local(node)
   }
 }
@@ -82,6 +83,12 @@ pub fn storm_on(setup: Setup, seed: u32, bad_clocks: BadClocks) -> Scenario {
   for _ in 0..150 {
     time += pick(edit rng, [0, 0, 1, 5, interval / 25, interval * 7 / 10])
     action = random_action(edit rng, scenario, bad_clocks)
+
+    // A ceiling that fell too far shows only if the node is back before its clock has caught up.
+    if action is :fault(node, :restart) and rng.below(2) == 0 {
+      scenario.steps.push(Step { time, action: :shut_down(node) })
+    }
+
     scenario.steps.push(Step { time, action })
   }
 
