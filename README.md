@@ -44,6 +44,47 @@ WALL is what the node's clock showed, and TRUE is the simulation's time, which n
 faults. The exit code is 0 for any run, refusals or not, 1 for a mistake in the scenario, 2 for a
 bad command line or unreadable input, 3 if output was lost, and 141 if a pipe's reader went away.
 
+## Shutting a node down
+A ceiling is saved ahead of time, so after a crash and a quick restart a node's stamps jump into the
+future, and a slow neighbor may refuse them. `shut-down` gives that lead back. It lowers the ceiling
+to the node's wall clock, and then takes the node down:
+
+    $ cat examples/planned.txt
+    nodes a b c
+    set ceiling-lead 500ms
+
+    0s      clock b -300ms
+    1s      local a            # a saves a ceiling of 1.500.
+    1020ms  shut-down a        # With a crash here, b would refuse a's message.
+    1100ms  restart a
+    1200ms  send a b
+    $ tmp/main examples/planned.txt
+    History, in stamp order
+    STAMP    NODE   WALL   TRUE  EVENT
+    1.000#0  a     1.000  1.000  local event
+    1.200#0  a     1.200  1.200  send m1 to b
+    1.200#1  b     0.905  1.205  receive m1 from a, stamped 1.200#0
+
+    Refusals and faults, in the order they happened
+     TRUE  NODE  INCIDENT
+    0.000  b     clock set to true time -0.300s
+    1.020  a     shut down: ceiling lowered by 0.480s
+    1.100  a     restarted
+    1.100  a     starting: waiting for its neighbors' clocks
+    1.110  a     trusted: 0 of 2 neighbors disagree
+
+    3 stamped, 0 refused, 0 lost. Wall clocks alone would show 1 message received before being sent.
+
+**The ceiling never falls below the node's last stamp,** or its stamps could repeat or go back. So it
+stops short of the wall clock if a backward jump, a fast neighbor's message or a restart has left the
+stamps ahead. It stays as it is if the wall clock has already reached it, if the disk is broken, or
+if the node hasn't stamped since it started, and so can't tell how far its stamps had got. The line
+is then just `shut down`.
+
+Any node that's up can be shut down, member or not, and whatever its standing. In all else it's like
+a crash: `restart` or `join` starts the node from its disk, and its next stamp is at least 1 ms past
+the ceiling. `crash`, and `restart` of a running node, give nothing back.
+
 ## Replacing a server
 **A dead member keeps its vote until it's retired.** Its last answer stands, and it counts as a
 neighbor. So with one of three dead, a drifting survivor is never isolated. Retire the dead one, and
@@ -103,6 +144,7 @@ by a zero-width space, aren't detected.
 | `clock a -2s` | a's wall clock jumps to this far from true time. `clock a 0s` mends it |
 | `drift a +0.5%` | a's clock runs this much fast from now on, from -100% (stopped) to +10000% |
 | `crash a`, `restart a` | a loses all but its disk, or starts again from it, even if it was up |
+| `shut-down a` | a lowers its ceiling toward its wall clock, and then goes down as in a crash. It's ignored if a is already down |
 | `break-disk a`, `mend-disk a` | a can't save a ceiling or an isolation, or can again |
 | `cut a b`, `heal a b` | The link is cut or healed, both ways. Without b, all of a's links are |
 | `delay a b 300ms` | What a sends to b takes this long from now on |
@@ -128,10 +170,15 @@ and 2 GB.
 
 ## What's proved, and what's tested
 **Proved of a simulated machine and the node on it,** for any settings, clock readings, messages,
-restarts, disk failures and changes of members:
+shut-downs, restarts, disk failures and changes of members:
 
 - An accepted message's receipt is stamped later than the stamp that the message carries.
-- A node's stamps strictly increase, across restarts, backward jumps, retiring and rejoining.
+- A node's stamps strictly increase, across shut-downs, restarts, backward jumps, retiring and
+  rejoining.
+- A shut-down never raises a ceiling, and never changes a broken disk or a machine that's down. Any
+  other ceiling that's past the wall clock falls to the latest of: the wall clock, the node's last
+  stamp, and the ceiling that it restarted from. In all else it's a crash, and the machine stamps
+  nothing until it's started again.
 - A non-member refuses every event, and gives that as its reason. No crash, restart or disk fault
   changes whether a machine is a member, or who its neighbors are.
 - When a joiner is considered, it's admitted just if it's up and more than half of its neighbors
@@ -155,7 +202,7 @@ restarts, disk failures and changes of members:
   for that one, for good. No probe is stale when it's made.
 - A stamp is the earliest that will do, and never behind the wall clock. It's at most 1 ms past the
   latest of: the wall clock plus `max-offset`, the node's previous stamp, and the ceiling that it
-  restarted from. Only issuing a stamp moves the ceiling.
+  restarted from. Only issuing a stamp raises the ceiling, and only a shut-down lowers it.
 - Over a machine's whole life, its stamps and its ceiling lead the highest wall clock reading that
   it has stamped at by no more than `max-offset`, plus 1 ms for each boot and for each 65,536
   stamps.
@@ -170,25 +217,26 @@ uptime since it was read:
 
 **Proved of a run of any scenario,** up to the history that's handed over for printing:
 
-- Every machine follows the scenario's `max-offset`, `ceiling-lead` and `startup-wait`. A crash
-  stops its node, and a restart starts one with no readings and no uptime.
+- Every machine follows the scenario's `max-offset`, `ceiling-lead` and `startup-wait`. A crash or a
+  shut-down stops its node, and a restart starts one with no readings and no uptime.
 - Every node's neighbors are just the other members, so no other clock counts for it or against it.
 - A member takes note of whether it's isolated, or free again, after each answer that reaches it and
   each fault that a step gives it, a jump of its clock included.
 - Each stamp that a machine issues is recorded once, and no other is. Sorting loses none, and the
   history is in stamp order.
 - Each receipt in the history has its message's sending there too, with an earlier stamp.
-- A crashed or outside node answers no probe. An answer is addressed to the node that asked, and
+- A node that's down or outside answers no probe. An answer is addressed to the node that asked, and
   carries the answerer's own wall clock. When it's delivered it goes to its sender's place.
 
-**Only tested:** that each step is carried out at its time; which `retire` and `join` steps are
-ignored, and so that a member always remains; that members are judged again, and joiners considered,
-at the right moments and in order; that nothing else makes a probe stale; that nothing but an
-answer, a fault or a change of members changes who agrees with a node; that probes go out on time
-and are answered, and so that a runaway is noticed at all; what a drifting clock reads; that packets
-arrive when they're due, as they were sent; which reason a refusal gives; that the history that's
-handed over is whole, with every refusal and loss, so that no message vanishes; and reading and
-printing.
+**Only tested:** that each step is carried out at its time; that a shut-down is given the node's own
+wall clock, and is listed; that only `restart` and `join` start a node; which `retire` and `join`
+steps are ignored, and so that a member always remains; that members are judged again, and joiners
+considered, at the right moments and in order; that nothing else makes a probe stale; that nothing
+but an answer, a fault or a change of members changes who agrees with a node; that probes go out on
+time and are answered, and so that a runaway is noticed at all; what a drifting clock reads; that
+packets arrive when they're due, as they were sent; which reason a refusal gives; that the history
+that's handed over is whole, with every refusal and loss, so that no message vanishes; and reading
+and printing.
 
 Besides examples, the tests run generated storms of faults, on 1 to 12 nodes with varied settings. A
 storm's whole history has to equal a plain model's, and its printed lines are read back. Judged by

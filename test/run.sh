@@ -3,7 +3,7 @@
 set -eu
 
 examples=$(dirname "$0")/../examples
-for name in runaway faults replacement; do
+for name in runaway faults replacement planned; do
   "$PROGRAM" "$examples/$name.txt" > out
   diff "$examples/$name.out" out
 done
