@@ -169,6 +169,10 @@ and takes a few seconds for 1,000. The history is held in memory: a million requ
 and 2 GB.
 
 ## What's proved, and what's tested
+The proofs go by what a node can see. Its wall clock may be wrong. Whether a neighbor agrees with it
+is judged by a **reading**, the neighbor's latest answer to a probe, which may be old or missing. So
+it isn't proved that a runaway never stamps, or that stamps stay near true time.
+
 **Proved of a simulated machine and the node on it,** for any settings, clock readings, messages,
 shut-downs, restarts, disk failures and changes of members:
 
@@ -181,44 +185,44 @@ shut-downs, restarts, disk failures and changes of members:
   nothing until it's started again.
 - A non-member refuses every event, and gives that as its reason. No crash, restart or disk fault
   changes whether a machine is a member, or who its neighbors are.
-- When a joiner is considered, it's admitted just if it's up and more than half of its neighbors
-  agree with it, by the readings it holds. It's then trusted, and any old isolation is over. Nothing
-  else makes it a member.
+- When a joiner is considered, it's admitted if it's up and more than half of its neighbors agree
+  with it. It's then trusted, and any old isolation is over. Nothing else makes it a member.
 - A stamp more than `max-offset` past the receiver's wall clock is refused. No refusal changes the
   node's clock or its disk.
-- A node issues no stamp while more of its neighbors disagree with it than agree, by the readings it
-  holds. Nor does it during its startup wait, until at least half of them agree with it.
+- A node issues no stamp while more of its neighbors disagree with it than agree. Nor does it during
+  its startup wait, until at least half of them agree with it.
 - A member that finds most of its neighbors against it issues no stamp until at least half of them,
-  and at least one, agree, through any crashes and restarts while its disk works. Once they do, it
-  forgets that.
+  and at least one, agree, through any crashes and restarts while its disk works. Once they do,
+  its isolation is over.
 - A working disk is always up to date with a running node's isolation, and a broken one keeps what
   it had. A restart goes by the disk alone.
 - Nothing else is refused by a member that's up and has a working disk.
 - A node holds at most one reading of each neighbor, and none of anyone else. A restart loses them
-  all, and a change of members only that of the node concerned. An answer is kept in its giver's
-  place, unless that isn't a neighbor or has answered a later probe, or the probe is from an earlier
-  boot or has become stale. Then it's ignored. Nothing else changes the readings.
-- When a node learns that another has retired or been admitted, all its probes so far become stale
-  for that one, for good. No probe is stale when it's made.
+  all, and a change of members only that of the node concerned. Otherwise only answers change them.
+- An answer becomes the reading of the neighbor that gave it, unless it's out of date. It's then
+  ignored. It's out of date if that neighbor has answered a later probe, or if the probe was made
+  before the node last started, or before it last took note of that neighbor's retirement or
+  admission.
 - A stamp is the earliest that will do, and never behind the wall clock. It's at most 1 ms past the
   latest of: the wall clock plus `max-offset`, the node's previous stamp, and the ceiling that it
   restarted from. Only issuing a stamp raises the ceiling, and only a shut-down lowers it.
-- Over a machine's whole life, its stamps and its ceiling lead the highest wall clock reading that
-  it has stamped at by no more than `max-offset`, plus 1 ms for each boot and for each 65,536
-  stamps.
+- Restarts and messages can't pile up a lead. A machine's stamps and ceiling are never more than
+  `max-offset` past the highest time that its wall clock has shown when stamping, plus 1 ms for each
+  start and for each 65,536 stamps.
 
-**Proved of the readings,** supposing that each neighbor's clock has kept pace with the node's
-uptime since it was read:
+**Proved of who is isolated,** but only if, since each reading, the neighbor's clock hasn't jumped
+and the two clocks haven't drifted apart:
 
 - A member is never isolated while the clocks that are more than `max-offset` from its own are a
-  minority of the members, however slow the network.
+  minority of the members, however slow the network. It can still be stopped, as starting, if it
+  hears more of those clocks than of the others.
 - It's always isolated if it holds readings from most of its neighbors, and each of those clocks is
   further from its own than `max-offset` plus the round trip.
 
-**Proved of a run of any scenario,** up to the history that's handed over for printing:
+**Proved of a run of any scenario,** leaving out how it's read and printed:
 
 - Every machine follows the scenario's `max-offset`, `ceiling-lead` and `startup-wait`. A crash or a
-  shut-down stops its node, and a restart starts one with no readings and no uptime.
+  shut-down stops its node, and `restart` starts one with no readings and a new startup wait.
 - Every node's neighbors are just the other members, so no other clock counts for it or against it.
 - A member takes note of whether it's isolated, or free again, after each answer that reaches it and
   each fault that a step gives it, a jump of its clock included.
@@ -226,17 +230,22 @@ uptime since it was read:
   history is in stamp order.
 - Each receipt in the history has its message's sending there too, with an earlier stamp.
 - A node that's down or outside answers no probe. An answer is addressed to the node that asked, and
-  carries the answerer's own wall clock. When it's delivered it goes to its sender's place.
+  carries the answerer's own wall clock. On arrival, it counts only as its sender's answer.
 
-**Only tested:** that each step is carried out at its time; that a shut-down is given the node's own
-wall clock, and is listed; that only `restart` and `join` start a node; which `retire` and `join`
-steps are ignored, and so that a member always remains; that members are judged again, and joiners
-considered, at the right moments and in order; that nothing else makes a probe stale; that nothing
-but an answer, a fault or a change of members changes who agrees with a node; that probes go out on
-time and are answered, and so that a runaway is noticed at all; what a drifting clock reads; that
-packets arrive when they're due, as they were sent; which reason a refusal gives; that the history
-that's handed over is whole, with every refusal and loss, so that no message vanishes; and reading
-and printing.
+**Only tested:**
+
+- Steps: that each is carried out, and at its time; that a shut-down goes by the node's own wall
+  clock, and is listed; and that only `restart` and `join` start a node.
+- Members: that `join` starts a node afresh, so that old readings can't admit it; which `retire` and
+  `join` steps are ignored, and so that a member always remains; and that members are judged again,
+  and joiners considered, at the right moments and in order.
+- Probes: that they go out on time, are timed by the asker's own clock and are answered, and so that
+  a runaway is noticed at all; that nothing else puts an answer out of date; and that nothing but an
+  answer, a fault or a change of members changes who agrees with a node.
+- The simulation: what a drifting clock reads, and that packets arrive unchanged when they're due.
+- The history: which reason a member gives for a refusal, and that the final history is whole, with
+  every stamp, refusal and loss, so that no message vanishes.
+- Reading the scenario, and printing.
 
 Besides examples, the tests run generated storms of faults, on 1 to 12 nodes with varied settings. A
 storm's whole history has to equal a plain model's, and its printed lines are read back. Judged by
