@@ -58,3 +58,50 @@ that's an hour ahead, the mended node's messages are refused for an hour.
     word with no control character.
 
 The gaps that NOTES.md lists as decided by the owner aren't raised again.
+
+## 2027-01-07, at f9cbad2
+**No bug was found.** This review looked where the one above didn't. Tried, on the built program:
+
+- 20,000 random scenarios against a separate model of the rules, which had to match every word of
+  the output: standings, verdicts, reasons, order and totals. They had every step, many ties, steps
+  out of order, settings of 0, and clocks at `max-offset` and 1 ms past it.
+- About 90 spellings of durations and drifts. Names that are wide, combining, a million letters long
+  or the same as a keyword. UTF-16, Unicode's spaces and line ends, and nodes named after the steps.
+- `-`, `--`, two files, a file name that isn't UTF-8, a slow pipe, and closed input or output.
+- A million steps in one millisecond, with CR or CR LF (1 to 3 s); 300,000 restarts, 100,000
+  rejoins, or 200,000 requests in flight (1 s each); and a quiet hour on 100 nodes (26 s).
+
+### For the owner to decide
+These are further gaps, written and numbered as above. All were run.
+
+**A runaway can still stamp.**
+
+11. *An old answer can back a runaway.* `1s clock b +1h; 2500ms clock b 0s; 2600ms clock c +1h;
+    2700ms local c` stamps `3602.700#0`, though only c is wrong. If b goes down before it's mended,
+    that lasts: `1s clock b +1h; 3s crash b; 4s clock b 0s; 5s clock c +1h; 60s local c` stamps
+    `3660.000#0`, and the good node a is the one that's isolated. The owner accepted that old
+    evidence can stop a good node, but NOTES.md doesn't say that it can hide a jump.
+12. *A racing clock stretches its own round trip.* `spares d; set delay 50ms; 1s drift d +10000%;
+    1s join d; 1100ms local d` admits d, which stamps `11.100#0` at once. An isolated member is freed
+    likewise: `set delay 50ms; 1s drift a +10000%; 3s clock a 0s; 3100ms local a` stamps `13.100#0`.
+    The owner accepted an error no larger than the round trip. This is 10 s, and the trip is 0.1 s.
+13. *A startup wait can end before any answer could arrive.* `set delay 1100ms; 1s crash a;
+    1s clock a +1h; 2s restart a; 4100ms local a` stamps `3604.100#0`, with nothing cut. It's gap 2
+    by another way, and nothing warns that `startup-wait` has to be longer than a round trip.
+
+**A good node can be stopped or refused.**
+
+14. *A good node passes on a fast neighbor's lead.* `0s clock a +400ms; 0s clock c -200ms;
+    1s send a b; 1010ms send b c` is refused as `0.585s in the future`, though b keeps true time, c
+    is within 200 ms of it, and all three are trusted.
+15. *If every member is dead for good, none can be replaced.* `spares d; 0s crash a; 0s crash b;
+    0s crash c; 1s retire a; 1s retire b; 1s retire c; 2s join d; 60s local d` is refused. The last
+    member can't be retired, and d needs its answer. No line says what d is waiting for.
+
+**A scenario can be slow, or misread.**
+
+16. *Times copied from real logs look like a hang.* `1799301600s send a b` printed nothing in a
+    minute. At the 23 s that a quiet year takes, it needs about 22 minutes, since every probe from
+    1970 on is simulated. README.md says to raise `probe-every`, but drift then goes unseen as long.
+17. *A no-break space doesn't separate names.* `nodes a b c`, pasted with U+00A0 between b and c,
+    runs with two nodes, and there's no warning unless a step names b or c.
