@@ -859,3 +859,119 @@ test "a node can be shut down while it's outside or joining" with scenarios {
     3 stamped, 1 refused, 0 lost. Wall clocks alone would show 0 messages received before being sent.
     """)
 }
+
+test "a jump just after a replacement is seen" with scenarios {
+  input = """
+    nodes a b c
+    spares d e
+    3s join d
+    3s join e
+    3100ms retire b
+    3100ms retire c
+    3500ms clock a +1h
+    3600ms local a
+    """
+  expect_history(input, """
+    History, in stamp order
+    STAMP  NODE  WALL  TRUE  EVENT
+
+    Refusals and faults, in the order they happened
+     TRUE  NODE  INCIDENT
+    3.000  d     joining
+    3.000  e     joining
+    3.010  d     admitted: 2 of 3 members agree
+    3.010  e     admitted: 3 of 4 members agree
+    3.100  b     retired
+    3.100  c     retired
+    3.500  a     clock set to true time +3600.000s
+    3.500  a     ISOLATED: 2 of 2 neighbors disagree
+    3.600  a     REFUSED local event: the node is isolated
+
+    0 stamped, 1 refused, 0 lost. Wall clocks alone would show 0 messages received before being sent.
+    """)
+}
+
+test "a new member hears one that's admitted just after it" with scenarios {
+  input = """
+    nodes a b c
+    spares d e
+    3s join d
+    3s join e
+    3100ms retire a
+    3100ms retire b
+    3100ms retire c
+    3500ms clock e +1h
+    3600ms local e
+    3600ms local d
+    """
+  expect_history(input, """
+    History, in stamp order
+    STAMP    NODE   WALL   TRUE  EVENT
+    3.600#0  d     3.600  3.600  local event
+
+    Refusals and faults, in the order they happened
+     TRUE  NODE  INCIDENT
+    3.000  d     joining
+    3.000  e     joining
+    3.010  d     admitted: 2 of 3 members agree
+    3.010  e     admitted: 3 of 4 members agree
+    3.100  a     retired
+    3.100  b     retired
+    3.100  c     retired
+    3.500  e     clock set to true time +3600.000s
+    3.500  e     ISOLATED: 1 of 1 neighbors disagree
+    3.600  e     REFUSED local event: the node is isolated
+
+    1 stamped, 1 refused, 0 lost. Wall clocks alone would show 0 messages received before being sent.
+    """)
+}
+
+test "a probe of a new member can be lost, and the rounds keep their times" with scenarios {
+  input = """
+    nodes a b c
+    set probe-every 10s
+    0s delay c a 3s
+    9s clock b +1h
+    9s clock c +1h
+    10100ms delay c a 5ms
+    10100ms retire c
+    10200ms clock b 0s
+    10200ms clock c 0s
+    11s join c
+    11008ms cut a c
+    11500ms heal a c
+    14s local a
+    21s local a
+    """
+  expect_history(input, """
+    History, in stamp order
+    STAMP     NODE    WALL    TRUE  EVENT
+    21.000#0  a     21.000  21.000  local event
+
+    Refusals and faults, in the order they happened
+      TRUE  NODE  INCIDENT
+     0.000  c     delay to a set to 3.000s
+     9.000  b     clock set to true time +3600.000s
+     9.000  b     ISOLATED: 2 of 2 neighbors disagree
+     9.000  c     clock set to true time +3600.000s
+     9.000  c     ISOLATED: 2 of 2 neighbors disagree
+    10.010  b     trusted: 1 of 2 neighbors disagree
+    10.010  c     trusted: 1 of 2 neighbors disagree
+    10.100  c     delay to a set to 0.005s
+    10.100  c     retired
+    10.100  a     ISOLATED: 1 of 1 neighbors disagree
+    10.100  b     ISOLATED: 1 of 1 neighbors disagree
+    10.200  b     clock set to true time +0.000s
+    10.200  b     trusted: 0 of 1 neighbors disagree
+    10.200  c     clock set to true time +0.000s
+    11.000  c     joining
+    11.008  a     link with c cut
+    11.010  c     admitted: 2 of 2 members agree
+    11.010  a     starting: waiting for its neighbors' clocks
+    11.500  a     link with c healed
+    14.000  a     REFUSED local event: the node is starting
+    20.010  a     trusted: 0 of 2 neighbors disagree
+
+    1 stamped, 1 refused, 0 lost. Wall clocks alone would show 0 messages received before being sent.
+    """)
+}
