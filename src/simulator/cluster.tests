@@ -473,6 +473,78 @@ test "in any storm, only members stamp, are judged or are counted, and most admi
   }
 }
 
+// How long a packet takes after these incidents, or none if it would be lost.
+fn travel_time(scenario: Scenario, notes: [Note], from: NodeId, to: NodeId) -> Millis? {
+  var delay = scenario.delay, is_cut = false
+  for note in notes {
+    :fault(fault) = note.incident else continue
+    if note.node != from and note.node != to { continue }
+    far_end = if note.node == from { to } else { from }
+    match fault {
+      :cut(peer) | :heal(peer) if peer is none or peer == far_end => is_cut = fault is :cut(_)
+      :set_delay(peer, length) if peer == to => delay = length
+      else => {}
+    }
+  }
+
+  if is_cut { none } else { delay }
+}
+
+// Lets a copy of the cluster run on, for each admission that it has just listed.
+fn expect_new_members_heard(cluster: Cluster, scenario: Scenario, edit notes_seen: Int) {
+  notes = cluster.history.notes
+  for note in notes[notes_seen..] {
+    if note.incident is not :judged(:admitted(_, _)) { continue }
+    for node, server in cluster.servers {
+      if node == note.node or server.machine.role != :member { continue }
+      there = travel_time(scenario, notes, node, note.node) else continue
+      back = travel_time(scenario, notes, note.node, node) else continue
+      var later = copy cluster
+      while later.advance(note.time + there + back) {}
+      if later.servers[node].machine.node is some(running) {
+        expect running.evidence.readings[note.node] is not none
+      }
+    }
+  }
+
+  notes_seen = notes.size
+}
+
+test "in any storm, each running member in reach hears a new one within a round trip" (seed: u32) {
+  scenario = with_turnover(storm(seed, :everywhere), seed)
+  var cluster = Cluster(scenario), notes_seen = 0
+  for step in scenario.steps {
+    while cluster.advance(step.time) {
+      expect_new_members_heard(cluster, scenario, edit notes_seen)
+    }
+
+    cluster.time = step.time
+    cluster.act(step.action)
+    expect_new_members_heard(cluster, scenario, edit notes_seen)
+  }
+}
+
+test "whoever is replaced, and whenever, a jump is seen a round trip after the admissions" (
+  start: u16,
+  delay: u8,
+  retires: [Bool; 5],
+) {
+  (admitted, heard) = (Int(start) + 2 * Int(delay), Int(start) + 4 * Int(delay))
+  names = ["a", "b", "c", "d", "e"]
+  (runaway, witness) = (each(names), each(names))
+  if runaway == witness { return }
+
+  var steps = "spares d e; set delay {delay}ms; {start}ms join d; {start}ms join e"
+  for node, name in names {
+    if retires[node] and name != runaway and name != witness {
+      steps.add("; {admitted}ms retire {name}")
+    }
+  }
+
+  expect stamps("{steps}; {heard}ms clock {runaway} +1h; {heard}ms local {runaway}") == ""
+  expect stamps("{steps}; {heard}ms local {runaway}") != ""
+}
+
 test "in any storm, a node that's shut down stamps nothing until it's started" (seed: u32) {
   history = run(any_storm(seed, :everywhere))
   for index, stop in history.notes {

@@ -190,15 +190,17 @@ fn World.send(edit self, kind: Kind, from: Size, to: Size) {
   }
 }
 
+fn World.ask(edit self, node: Size, peer: Size) {
+  @questions += 1
+  (boot, uptime) = (@servers[node].boot, @uptime(node))
+  retirements = @servers[peer].retirements
+  @post(node, peer, :question(Question { number: @questions, boot, uptime, retirements }))
+}
+
 fn World.ask_peers(edit self, node: Size) {
   if not @takes_part(node) { return }
   @list_standing(node)
-  @questions += 1
-  (boot, uptime) = (@servers[node].boot, @uptime(node))
-  for peer in @neighbors(node) {
-    retirements = @servers[peer].retirements
-    @post(node, peer, :question(Question { number: @questions, boot, uptime, retirements }))
-  }
+  for peer in @neighbors(node) { @ask(node, peer) }
 }
 
 fn World.receive(edit self, parcel: Parcel) {
@@ -312,6 +314,10 @@ fn World.consider_joiners(edit self) {
       @members.add(node)
       @servers[node].needs_half_to_agree = false
       @servers[node].listed = :trusted
+      for other in @peers(node) {
+        if @takes_part(other) { @ask(other, node) }
+      }
+
       @members_changed()
     } else if 2 * against > members and not @kept_out.has(node) {
       @kept_out.add(node)
