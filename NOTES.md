@@ -27,6 +27,8 @@
     and disk faults.
 11. A shut-down never raises a ceiling, and never changes a broken disk.
 12. A node that has been shut down stamps nothing until it's started again.
+13. One round trip after an admission, every running member that could reach the new member has
+    heard its clock.
 
 ## Other rules that a user would notice
 - An isolated or starting node refuses every event, receipts included. A refused message is dropped,
@@ -47,7 +49,8 @@
 - A neighbor disagrees only if the round trip can't explain the difference. So over slow links, a
   clock can be wrong by `max-offset` plus the round trip and still be trusted.
 - Drift shows only in new answers, so a node that drifts while it's cut off goes on stamping. A jump
-  shows at once.
+  shows at once, but only against the answers that the node holds. It may hold none yet, and an old
+  answer from a neighbor that once had the same error agrees with it.
 - A counter runs to 65,535, and then carries into the next millisecond.
 - All nodes begin up, with true clocks and empty disks, and each member with a reading of every
   neighbor. For the startup wait, that counts as a start.
@@ -79,6 +82,9 @@ Of members:
 - A joiner is admitted as soon as it's up and more than half of the members agree with it, by its
   own readings, and never by waiting. It's then trusted, with no further line. Its startup wait
   runs from its last start, and not from its admission.
+- When a joiner is admitted, every other member or joiner that's up probes it at once, in the order
+  in which the nodes were named. They probe nobody else. Like any probes, these can be delayed or
+  lost, aren't listed and don't make a run last longer. The regular rounds keep their times.
 - `KEPT OUT` is listed the first time after each `join` that most members disagree, and not again
   after a restart.
 - After a `retired` or `admitted` line, each running member is judged again, in the order in which

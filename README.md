@@ -19,6 +19,11 @@ restart, still stamps once its startup wait is over, however wrong its clock is.
 gone bad while it was down, or its disk may have been broken when it was isolated. A racing clock
 cuts its own wait short.
 
+**Another limit:** a jump shows only against the answers that a node holds. It may hold none yet, as
+when its neighbors have just been admitted and their answers are lost or still on their way. And an
+old answer from a neighbor that once had the same error agrees with it. Either way, the node can go
+on stamping from the wrong time until it hears more.
+
 ## Running it
 Build it with `stet build`, which writes tmp/main. It reads the file that you name, or standard input.
 
@@ -119,8 +124,9 @@ have a spare join:
 
 A joiner is admitted once more than half of the members agree with its clock, and never by waiting.
 Dead members count there too, so retire them first. If most disagree, it's listed as `KEPT OUT`, and
-goes on joining. A change of members holds everywhere at once, whatever is cut or down: how real
-servers would agree on one isn't simulated.
+goes on joining. Once it's admitted, the other members and joiners probe it at once, so its clock
+counts for them a round trip later. A change of members holds everywhere at once, whatever is cut or
+down: how real servers would agree on one isn't simulated.
 
 **Mend a last member's clock before others join it.** A member's clock counts toward admitting a
 joiner even while it's isolated. So a runaway that's left alone keeps a good joiner out, and admits
@@ -239,9 +245,9 @@ and the two clocks haven't drifted apart:
 - Members: that `join` starts a node afresh, so that old readings can't admit it; which `retire` and
   `join` steps are ignored, and so that a member always remains; and that members are judged again,
   and joiners considered, at the right moments and in order.
-- Probes: that they go out on time, are timed by the asker's own clock and are answered, and so that
-  a runaway is noticed at all; that nothing else puts an answer out of date; and that nothing but an
-  answer, a fault or a change of members changes who agrees with a node.
+- Probes: that they go out on time and at each admission, are timed by the asker's own clock and are
+  answered, and so that a runaway is noticed at all; that nothing else puts an answer out of date;
+  and that nothing but an answer, a fault or a change of members changes who agrees with a node.
 - The simulation: what a drifting clock reads, and that packets arrive unchanged when they're due.
 - The history: which reason a member gives for a refusal, and that the final history is whole, with
   every stamp, refusal and loss, so that no message vanishes.
@@ -255,6 +261,7 @@ rejoin once all is mended.
 
 Storms also run with spares, retirements and joins, against the same model. There only members may
 stamp, a runaway beside a good member is never admitted, and once all is mended every joiner is.
+Each running member that can reach a new one has to hear it within a round trip.
 
 **Checked at run time:** arithmetic overflow and indexes. The proofs are about calls that return,
 and don't show that a run ends. A simulated disk write either happens whole or fails, and nodes

@@ -476,7 +476,7 @@ test "a runaway that's left alone is freed only when a new member agrees" with s
     8.000  a     REFUSED local event: the node is starting
     8.500  d     joining
     8.510  d     admitted: 1 of 1 members agree
-    9.010  a     trusted: 0 of 1 neighbors disagree
+    8.520  a     trusted: 0 of 1 neighbors disagree
 
     2 stamped, 2 refused, 0 lost. Wall clocks alone would show 0 messages received before being sent.
     """)
@@ -514,7 +514,7 @@ test "a node that rejoins goes on from its ceiling" with scenarios {
     """)
 }
 
-test "an answer from before a retirement doesn't count after a rejoining" with scenarios {
+test "a member hears one that rejoins at once, and not in the next round" with scenarios {
   input = """
     nodes a b c
     set probe-every 10s
@@ -532,6 +532,7 @@ test "an answer from before a retirement doesn't count after a rejoining" with s
   expect_history(input, """
     History, in stamp order
     STAMP     NODE    WALL    TRUE  EVENT
+    14.000#0  a     14.000  14.000  local event
     21.000#0  a     21.000  21.000  local event
 
     Refusals and faults, in the order they happened
@@ -553,10 +554,9 @@ test "an answer from before a retirement doesn't count after a rejoining" with s
     11.000  c     joining
     11.010  c     admitted: 2 of 2 members agree
     11.010  a     starting: waiting for its neighbors' clocks
-    14.000  a     REFUSED local event: the node is starting
-    20.010  a     trusted: 0 of 2 neighbors disagree
+    11.020  a     trusted: 1 of 2 neighbors disagree
 
-    1 stamped, 1 refused, 0 lost. Wall clocks alone would show 0 messages received before being sent.
+    2 stamped, 0 refused, 0 lost. Wall clocks alone would show 0 messages received before being sent.
     """)
 }
 
@@ -588,7 +588,7 @@ test "joiners are admitted one at a time, in the order in which they were named"
     5.500  b     retired
     5.500  c     admitted: 1 of 1 members agree
     5.500  d     REFUSED local event: the node isn't a member
-    6.010  d     admitted: 2 of 2 members agree
+    5.510  d     admitted: 2 of 2 members agree
 
     2 stamped, 2 refused, 0 lost. Wall clocks alone would show 0 messages received before being sent.
     """)
@@ -926,7 +926,7 @@ test "a new member hears one that's admitted just after it" with scenarios {
     """)
 }
 
-test "a probe of a new member can be lost, and the rounds keep their times" with scenarios {
+test "if a rejoined member's probe is lost, its old answer doesn't stand in" with scenarios {
   input = """
     nodes a b c
     set probe-every 10s

@@ -201,6 +201,16 @@ fn announce(edit servers: List<Server>, node: NodeId, is_member: Bool) {
   }
 }
 
+// Has all the others probe a node that's just been admitted. A jump shows only against the readings
+// that a node holds, so they mustn't wait for the next round.
+fn Cluster.probe_new_member(edit self, member: NodeId) {
+  for node in 0..@servers.size {
+    if node == member { continue }
+    probe = @servers[node].machine.probe(@now(node)) else continue
+    _ = @network.send(@time, node, member, :probe(probe))
+  }
+}
+
 // Admits a joiner if most members agree with it, and lists the first time that most disagree.
 fn Cluster.consider(edit self, node: NodeId) {
   claim @time == old @time and sees_the_same(old @servers[node], @servers[node])
@@ -218,6 +228,7 @@ fn Cluster.consider(edit self, node: NodeId) {
       server.noted_standing = :trusted
       announce(edit @servers, node, is_member: true)
       @note(node, :judged(verdict))
+      @probe_new_member(node)
 
       // Nobody has a reading of the new member, so it can't bring about another joiner's verdict.
       @review_all()

@@ -119,7 +119,17 @@ test "a good node that hears only a bad one is held back until another agrees" {
       + "0@5010 trusted"
 }
 
-// The next five tests show limits that README.md and NOTES.md give, and change with them.
+// The next seven tests show limits that README.md and NOTES.md give, and change with them.
+
+test "a jump goes unseen until the new members' answers are back" {
+  replaced = "spares d e; 3s join d; 3s join e; 3010ms retire b; 3010ms retire c"
+  expect stamps("{replaced}; 3019ms clock a +1h; 3019ms local a; 3020ms local a") == "0:3603019#0"
+}
+
+test "an old answer from a neighbor that once had the same error hides a jump" {
+  expect stamps("1s clock b +1h; 2500ms clock b 0s; 2600ms clock c +1h; 2700ms local c")
+    == "2:3602700#0"
+}
 
 test "clocks that go bad in turn isolate a good one until it hears that the first was mended" {
   steps = "0s delay c a 300ms; 900ms clock c +1h; 1100ms clock c 0s; 1900ms clock b -1h; 3s wait"
@@ -289,8 +299,15 @@ test "retiring a joiner stops its joining, and has nobody judged again" {
 test "an admission holds back a member that's still in its first startup wait" {
   alone = "0s retire b; 0s retire c"
   expect troubles("{alone}; 0s join b; 5s wait")
-    == "1@10 admitted(1, 1), 0@10 starting, 0@1010 trusted"
+    == "1@10 admitted(1, 1), 0@10 starting, 0@20 trusted"
   expect troubles("{alone}; 2s join b; 5s wait") == "1@2010 admitted(1, 1)"
+}
+
+test "an admission has only the new member probed, and doesn't make a run last longer" {
+  expect troubles("spares x; 0s drift a +10000%; 100ms join x; 999ms wait")
+    == "3@110 admitted(2, 3)"
+  expect troubles("0s retire b; 0s retire c; 0s join b; 10ms wait")
+    == "1@10 admitted(1, 1), 0@10 starting"
 }
 
 test "a probe from before a retirement gets no answer that counts, though it arrives afterward" {
@@ -298,7 +315,10 @@ test "a probe from before a retirement gets no answer that counts, though it arr
   steps = "set probe-every 10s; 0s delay a c 3s; 9s clock b +1h; 11s clock b 0s; "
     + "11s delay a c 5ms; 12s clock c +1h; 14s wait"
   expect troubles_of(0, steps) == "0@13005 isolated"
-  expect troubles_of(0, "{steps}; 11s retire c; 11s join c") == "0@11000 isolated, 0@11010 starting"
+
+  // The probe at c's admission is lost, or its answer would put the old one out of date anyway.
+  rejoins = "11s retire c; 11s join c; 11008ms cut a c; 11500ms heal a c"
+  expect troubles_of(0, "{steps}; {rejoins}") == "0@11000 isolated, 0@11010 starting"
 }
 
 test "an admission ends an old isolation, on disk too unless that's broken" {
@@ -316,7 +336,7 @@ test "being kept out isn't saved as an isolation" {
 test "a runaway that's the last member keeps a good joiner out, and admits one like itself" {
   steps = "0s clock a +1h; 0s retire b; 0s retire c; 0s clock c +1h; 1s join b; 2s join c; 4s wait"
   expect troubles(steps)
-    == "0@0 isolated, 0@0 starting, 1@1010 kept_out(1, 1), 2@2010 admitted(1, 1), 0@3010 trusted"
+    == "0@0 isolated, 0@0 starting, 1@1010 kept_out(1, 1), 2@2010 admitted(1, 1), 0@2020 trusted"
 }
 
 test "stamps don't go back after a shut-down, though the clock has" {
