@@ -975,3 +975,51 @@ test "if a rejoined member's probe is lost, its old answer doesn't stand in" wit
     1 stamped, 1 refused, 0 lost. Wall clocks alone would show 0 messages received before being sent.
     """)
 }
+
+test "a step can be timed as in a real log" with scenarios {
+  input = """
+    nodes a b c
+    1799301600s send a b
+    """
+  expect_history(input, """
+    History, in stamp order
+    STAMP             NODE            WALL            TRUE  EVENT
+    1799301600.000#0  a     1799301600.000  1799301600.000  send m1 to b
+    1799301600.005#0  b     1799301600.005  1799301600.005  receive m1 from a, stamped 1799301600.000#0
+
+    Refusals and faults, in the order they happened
+    TRUE  NODE  INCIDENT
+
+    2 stamped, 0 refused, 0 lost. Wall clocks alone would show 0 messages received before being sent.
+    """)
+}
+
+test "a late first step finds the readings and probes that slow links would have left"
+    with scenarios {
+  input = """
+    nodes a b c d e
+    set delay 700ms
+    1799301600300ms clock a +1s
+    1799301600300ms local a
+    1799301600300ms clock b +1h
+    1799301600300ms drift c -100%
+    1799301600400ms local b
+    1799301605s wait
+    """
+  expect_history(input, """
+    History, in stamp order
+    STAMP             NODE            WALL            TRUE  EVENT
+    1799301601.300#0  a     1799301601.300  1799301600.300  local event
+
+    Refusals and faults, in the order they happened
+              TRUE  NODE  INCIDENT
+    1799301600.300  a     clock set to true time +1.000s
+    1799301600.300  b     clock set to true time +3600.000s
+    1799301600.300  b     ISOLATED: 4 of 4 neighbors disagree
+    1799301600.300  c     drift set to -100%
+    1799301600.400  b     REFUSED local event: the node is isolated
+    1799301602.400  c     ISOLATED: 3 of 4 neighbors disagree
+
+    1 stamped, 1 refused, 0 lost. Wall clocks alone would show 0 messages received before being sent.
+    """)
+}
