@@ -29,6 +29,7 @@
 12. A node that has been shut down stamps nothing until it's started again.
 13. One round trip after an admission, every running member that could reach the new member has
     heard its clock.
+14. However late the first step is, the output is what simulating every probe would give.
 
 ## Other rules that a user would notice
 - An isolated or starting node refuses every event, receipts included. A refused message is dropped,

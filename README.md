@@ -168,11 +168,16 @@ A line such as `set max-offset 250ms` changes a setting for the whole run.
 | `probe-every` | 1s | How often each node that isn't outside probes its neighbors |
 | `delay` | 5ms | Each link's delay at the start |
 
-Every probe is simulated, so a day on a dozen nodes takes about 2 s even with no traffic. A run
-also lasts through its messages' delays, and holds the probes that are on their way. For months or
-years of either, raise `probe-every`. A round of probes grows with the cube of the number of nodes,
-and takes a few seconds for 1,000. The history is held in memory: a million requests take about 6 s
-and 2 GB.
+The first step can be as late as you like, such as a log's `1799301600s`. The output is as if every
+probe since 0 had been simulated, but only those of about the last round trip before it are.
+**Time the faults by the log's clock too:** one `0s clock b -200ms` would make that the first step,
+and leave 57 years to simulate.
+
+From the first step on, every probe is simulated, so a day on a dozen nodes takes about 2 s even
+with no traffic. A run also lasts through its messages' delays, and holds the probes that are on
+their way, even those from before the first step. For months or years of quiet or of delay, raise
+`probe-every`. A round of probes grows with the cube of the number of nodes, and takes a few seconds
+for 1,000. The history is held in memory: a million requests take about 6 s and 2 GB.
 
 ## What's proved, and what's tested
 The proofs go by what a node can see. Its wall clock may be wrong. Whether a neighbor agrees with it
@@ -248,7 +253,8 @@ and the two clocks haven't drifted apart:
 - Probes: that they go out on time and at each admission, are timed by the asker's own clock and are
   answered, and so that a runaway is noticed at all; that nothing else puts an answer out of date;
   and that nothing but an answer, a fault or a change of members changes who agrees with a node.
-- The simulation: what a drifting clock reads, and that packets arrive unchanged when they're due.
+- The simulation: what a drifting clock reads; that packets arrive unchanged when they're due; and
+  that skipping the time before the first step changes no output.
 - The history: which reason a member gives for a refusal, and that the final history is whole, with
   every stamp, refusal and loss, so that no message vanishes.
 - Reading the scenario, and printing.

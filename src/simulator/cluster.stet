@@ -109,6 +109,20 @@ fn Server.new(scenario: Scenario, node: NodeId) -> Server {
   Server { machine, clock }
 }
 
+// When the first round of probes that has to be simulated goes out. Until the first step, all
+// clocks are true and all links alike, so a round lists nothing, and its answers replace all
+// earlier ones. So the rounds before the last one that's been answered by then leave no trace.
+fn first_round(scenario: Scenario) -> Millis {
+  // It's a regular round. If any are skipped, it's answered by the first step, and the next isn't.
+  spec start = scenario.steps.first()?.time else 0
+  claim result > 0 and result % scenario.probe_every == 0
+  claim result == scenario.probe_every or result + 2 * scenario.delay <= start
+  claim result + scenario.probe_every + 2 * scenario.delay > start
+
+  latest = (scenario.steps.first()?.time else 0) - 2 * scenario.delay
+  max(1, latest / scenario.probe_every) * scenario.probe_every
+}
+
 fn Cluster.new(scenario: Scenario) -> Cluster {
   claim result.settings == scenario.settings and result.servers.size == scenario.names.size
 
@@ -117,7 +131,7 @@ fn Cluster.new(scenario: Scenario) -> Cluster {
     servers: List.filled_by(size, node => Server(scenario, node)),
     network: Network.new<Packet>(size, scenario.delay),
     probe_every: scenario.probe_every,
-    next_probes: scenario.probe_every,
+    next_probes: first_round(scenario),
     settings: proof_only(scenario.settings),
   }
 }
