@@ -287,6 +287,36 @@ test "a name with a control character is a mistake" with scenarios {
   )
 }
 
+test "a # directly after a word is a mistake" with scenarios {
+  expect_mistake(
+    "# two databases\nnodes db#1 db#2\n1s local db#2\n",
+    "line 2: '#' can't be part of a word, and a comment needs a space before it",
+  )
+}
+
+test "a no-break space is a mistake" with scenarios {
+  expect_mistake(
+    "nodes a b\u{a0}c\n1s local a\n",
+    "line 1: U+00A0 is a space that doesn't separate words: use a plain one",
+  )
+}
+
+test "a comment may hold anything" with scenarios {
+  input = "#no space is needed here\nnodes a b\t#as in 1.000#0, or with a\u{a0}no-break space\n"
+    + "1s send a b #m#1\n"
+  expect_history(input, """
+    History, in stamp order
+    STAMP    NODE   WALL   TRUE  EVENT
+    1.000#0  a     1.000  1.000  send m1 to b
+    1.005#0  b     1.005  1.005  receive m1 from a, stamped 1.000#0
+
+    Refusals and faults, in the order they happened
+    TRUE  NODE  INCIDENT
+
+    2 stamped, 0 refused, 0 lost. Wall clocks alone would show 0 messages received before being sent.
+    """)
+}
+
 test "a spare can't have a member's name" with scenarios {
   expect_mistake("nodes a b\nspares c a\n1s join c\n", "line 2: there's already a node named 'a'")
 }
