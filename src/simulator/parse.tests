@@ -1,3 +1,4 @@
+import unicode
 import ../core/settings { Settings }
 
 test "reads nodes and settings, and sorts steps by time and then by line" {
@@ -111,19 +112,71 @@ test "every line is read and counted, however it ends" (
   expect parse("{text}mistake") fails BadLine(bad) and bad.line_number == line_count
 }
 
-test "a name may have any character but a control, anywhere in it" {
-  // These are all the controls and their neighbors, and some characters that look like others.
-  code = each(List.filled_by(0x180, n => Int(n)) + [0x430, 0x200b, 0x2028, 0x202e, 0xfeff, 0x1f600])
+const misplaced_comment = "2: '#' can't be part of a word, and a comment needs a space before it"
+
+test "a name may have any character but a control, a space or #, anywhere in it" {
+  // These are all the controls, the spaces and their neighbors, and some that look like others.
+  others = [0x430, 0x167f, 0x1680, 0x1681, 0x180e, 0x2fff, 0x3000, 0x3001, 0xfeff, 0x1f600]
+  code = each(List.filled_by(0x180, n => Int(n)) + List.filled_by(0x70, n => 0x1fff + n) + others)
   char = Char.of(u32(code)) else panic("none is a surrogate")
   name = each("{char}xy", "x{char}y", "xy{char}")
   if char is ' ' | '\t' | '\u{c}' {
     expect parse("nodes a {name}").names == ["a"] + name.words().map(word => "{word}")
-  } else if char is '\n' | '\r' | '#' {
+  } else if char is '\n' | '\r' {
     return  // These end the line's words, as the test above shows.
+  } else if name.starts_with("#") {
+    expect parse("nodes a {name}").names == ["a"]
+  } else if char == '#' {
+    expect complaint("nodes c {name}") == misplaced_comment
   } else if code < 0x20 or 0x7f <= code < 0xa0 {
     expect complaint("nodes c {name}") == "2: the name '{name}' has a control character"
     expect complaint("1s local {name}").starts_with("2: ")
+  } else if char.is_space() {
+    expect complaint("nodes c {name}").starts_with("2: U+{code.hex(4).upper_ascii()} is a space ")
   } else {
     expect parse("nodes a {name}\n1s local {name}").names == ["a", name]
   }
+}
+
+table Piece  | text: Str {
+  letter     | "x"
+  space      | " "
+  tab        | "\t"
+  form_feed  | "\u{c}"
+  hash       | "#"
+  no_break   | "\u{a0}"
+  wide_space | "\u{3000}"
+}
+
+test "the names that are read are the words that a person sees, or the line is refused" (
+  pieces: List<Piece>,
+) {
+  // The numbers keep the names apart.
+  var line = "nodes a "
+  for index, piece in pieces {
+    line.add(if piece == :letter { "x{index}" } else { piece.text })
+  }
+
+  words = unicode.words(line).list()
+  seen = words[1..(words.find_where(word => word.starts_with("#")) else words.size)]
+  names = parse(line).names catch BadLine(bad) {
+    // Only an odd space or a # can be to blame, and not if it's in a comment.
+    before_comment = line.replace("\t", " ").replace("\u{c}", " ").cut_text(" #").0
+    expect bad.line_number == 1 and not before_comment.chars.all(c => c is ' ' | '0'..='z')
+    return
+  }
+
+  expect names == seen.map(word => "{word}")
+}
+
+test "an odd space or a # is a mistake on any kind of line, and the first space is named" {
+  line = each("", "spares c", "set delay 1s", "1s", "1s local a", "1s drift a 1%")
+  expect complaint("{line}\u{202f}\u{a0}").starts_with("2: U+202F ")
+  expect complaint("{line}\u{a0}# This looks like a comment.").starts_with("2: U+00A0 ")
+  if not line.is_empty() { expect complaint("{line}# c") == misplaced_comment }
+}
+
+test "any bytes may be in a comment" (comment: List<u8>) {
+  start = each("#", " #", "1s wait\t#", "1s wait\u{c}#")
+  expect complaint(concat([start, comment.filter(byte => byte is not '\n' | '\r')])) == "accepted"
 }
