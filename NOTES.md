@@ -30,6 +30,7 @@
 13. One round trip after an admission, every running member that could reach the new member has
     heard its clock.
 14. However late the first step is, the output is what simulating every probe would give.
+15. A node's name is read whole, or the scenario is refused.
 
 ## Other rules that a user would notice
 - An isolated or starting node refuses every event, receipts included. A refused message is dropped,

@@ -134,13 +134,17 @@ one that shares its error, which then frees it.
 
 ## Scenarios
 `nodes a b c` names members, and at least one is needed. `spares d e` names nodes that begin
-outside. Name a node before any step that uses it. `#` begins a comment. A step is a time, such as
-`0s`, `250ms` or `1h30m`, and then one of the following. Steps may come in any order. A run ends
-when its last step is done and its last message has arrived.
+outside. Name a node before any step that uses it. A step is a time, such as `0s`, `250ms` or
+`1h30m`, and then one of the following. Steps may come in any order. A run ends when its last step
+is done and its last message has arrived.
 
-A line ends with LF, CR LF or a lone CR. A name is any word with no control character (U+0000 to
-U+001F, or U+007F to U+009F). Look-alikes, such as a Latin and a Cyrillic `a`, or names that differ
-by a zero-width space, aren't detected.
+A line ends with LF, CR LF or a lone CR, and its words are separated by spaces, tabs or form feeds.
+`#` begins a comment at the start of a line, or after one of those. Directly after a word, as in
+`db#1`, it's a mistake. A comment may hold anything. Outside one, these spaces are mistakes too:
+U+00A0, U+1680, U+2000 to U+200A, U+2028, U+2029, U+202F, U+205F and U+3000.
+
+A name is any word with no control character (U+0000 to U+001F, or U+007F to U+009F). Look-alikes,
+such as a Latin and a Cyrillic `a`, or names that differ by a zero-width space, aren't detected.
 
 | Step | What happens |
 |-|-|

@@ -99,10 +99,30 @@ fn Parser.set(edit self, name: Str, value: Str) {
   }
 }
 
-fn Parser.add_line(edit self, line: [u8]) {
-  (content, _) = line.cut('#')
+// Whether it looks like a gap between words, but isn't one.
+fn is_odd_space(char: Char) -> Bool {
+  char is '\u{a0}' | '\u{1680}' | '\u{2000}'..='\u{200a}' | '\u{2028}' | '\u{2029}' | '\u{202f}'
+    | '\u{205f}' | '\u{3000}'
+}
+
+// Returns a line without its comment, or fails if its words could be misread.
+fn before_comment(line: [u8]) -> Str {
+  (content, comment) = line.cut('#')
   text = content.utf8() else fail Problem { message: "the line isn't UTF-8" }
-  words = text.words().list()
+  if text.chars.first_where(is_odd_space) is some(space) {
+    code = Int(space).hex(4).upper_ascii()
+    fail Problem { message: "U+{code} is a space that doesn't separate words: use a plain one" }
+  }
+
+  if comment is not none and content.last() is some(byte) and not byte.is_space() {
+    fail Problem { message: "'#' can't be part of a word, and a comment needs a space before it" }
+  }
+
+  text
+}
+
+fn Parser.add_line(edit self, line: [u8]) {
+  words = before_comment(line).words().list()
   match words {
     [] => {}
     ["nodes", ..] => for name in words[1..] { @add_node(name, is_spare: false) }
