@@ -317,6 +317,14 @@ test "a comment may hold anything" with scenarios {
     """)
 }
 
+test "a duration that's too long is refused with the limit" with scenarios {
+  expect_mistake(
+    "nodes a\n1799301600000s local a\n",
+    "line 2: expected a duration such as 250ms or 1.5s, of up to about 36,000 years, "
+      + "not '1799301600000s'",
+  )
+}
+
 test "a spare can't have a member's name" with scenarios {
   expect_mistake("nodes a b\nspares c a\n1s join c\n", "line 2: there's already a node named 'a'")
 }
