@@ -77,6 +77,23 @@ test complaint {
   [u8(255)]            => "2: the line isn't UTF-8"
 }
 
+table Unit | per_year: Int {
+  y        | 1
+  d        | 365
+  s        | 365 * 86_400
+  ms       | 365 * 86_400_000
+}
+
+test "wherever a duration goes, it's accepted up to the limit that its refusal gives" (extra: u32) {
+  settings = ["max-offset", "ceiling-lead", "startup-wait", "probe-every", "delay"]
+  steps: List<Text> = ["_ wait", "0s clock a +_", "0s clock a -_", "0s delay a b _"]
+  (line, unit) = (each(steps + settings.map(name => "set {name} _")), each(Unit.all))
+  longest = "{36_000 * unit.per_year}{unit.name}"
+  too_long = "{37_000 * unit.per_year + extra}{unit.name}"
+  expect complaint(line.replace("_", longest)) == "accepted"
+  expect complaint(line.replace("_", too_long)).contains("up to about 36,000 years")
+}
+
 expect parse("# nothing\n") fails NoNodes {}
 expect parse("nodes\nspares a b\n") fails NoNodes {}
 
