@@ -136,7 +136,8 @@ one that shares its error, which then frees it.
 `nodes a b c` names members, and at least one is needed. `spares d e` names nodes that begin
 outside. Name a node before any step that uses it. A step is a time, such as `0s`, `250ms` or
 `1h30m`, and then one of the following. Steps may come in any order. A run ends when its last step
-is done and its last message has arrived.
+is done and its last message has arrived. No time or other duration may be longer than about 36,000
+years.
 
 A line ends with LF, CR LF or a lone CR, and its words are separated by spaces, tabs or form feeds.
 `#` begins a comment at the start of a line, or after one of those. Directly after a word, as in
@@ -172,7 +173,7 @@ A line such as `set max-offset 250ms` changes a setting for the whole run.
 | `probe-every` | 1s | How often each node that isn't outside probes its neighbors |
 | `delay` | 5ms | Each link's delay at the start |
 
-The first step can be as late as you like, such as a log's `1799301600s`. The output is as if every
+A late first step, such as a log's `1799301600s`, costs next to nothing. The output is as if every
 probe since 0 had been simulated, but only those of about the last round trip before it are.
 **Time the faults by the log's clock too:** one `0s clock b -200ms` would make that the first step,
 and leave 57 years to simulate.

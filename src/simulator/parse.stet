@@ -12,8 +12,11 @@ pub data NoNodes {}  // Spares aren't enough.
 data Problem { message: Text }
 
 fn duration(word: Str) -> Millis {
-  length = time.parse_duration(word)
-    else fail Problem { message: "expected a duration such as 250ms or 1.5s, not '{word}'" }
+  // The limit is that of a Duration.
+  length = time.parse_duration(word) else fail Problem {
+    message: "expected a duration such as 250ms or 1.5s, of up to about 36,000 years, not '{word}'",
+  }
+
   if length.micros() % 1000 != 0 {
     fail Problem { message: "'{word}' isn't a whole number of milliseconds" }
   }

@@ -59,6 +59,8 @@ fn complaint(line: [u8]) -> Text {
   "accepted"
 }
 
+const expected_duration = "expected a duration such as 250ms or 1.5s, of up to about 36,000 years"
+
 test complaint {
   "nodes b"            => "2: there's already a node named 'b'"
   "spares c a"         => "2: there's already a node named 'a'"
@@ -66,8 +68,8 @@ test complaint {
   "1s send a c"        => "2: no earlier 'nodes' line names 'c'"
   "1s send a a"        => "2: 'a' has no link to itself"
   "1s send a"          => "2: expected a step such as 'send a b', not 'send a'"
-  "send a b"           => "2: expected a duration such as 250ms or 1.5s, not 'send'"
-  "99999y wait"        => "2: expected a duration such as 250ms or 1.5s, not '99999y'"
+  "send a b"           => "2: {expected_duration}, not 'send'"
+  "99999y wait"        => "2: {expected_duration}, not '99999y'"
   "-1s wait"           => "2: '-1s' can't be negative"
   "1.5ms wait"         => "2: '1.5ms' isn't a whole number of milliseconds"
   "1s drift a -101%"   => "2: expected a drift from -100% to +10000%, in up to 4 places, not '-101%'"
