@@ -1061,3 +1061,13 @@ test "a late first step finds the readings and probes that slow links would have
     1 stamped, 1 refused, 0 lost. Wall clocks alone would show 0 messages received before being sent.
     """)
 }
+
+test "the last line has no commas in its numbers" with scenarios {
+  input = "nodes a b\n0s clock b -200ms\n" + "1s send a b\n".repeat(1000)
+  with_tool(() => {
+    printed = run_command("", input: input).stdout
+    expect printed.lines().last()
+      == "2000 stamped, 0 refused, 0 lost. "
+        + "Wall clocks alone would show 1000 messages received before being sent."
+  })
+}
