@@ -1,4 +1,5 @@
 import ./cluster { run }
+import ./history { Entry, Note }
 import ./storms { any_storm }
 
 // Reads a time such as -1.250 back into milliseconds.
@@ -78,6 +79,22 @@ test "the summary counts the receipts whose wall clock is before their sending's
   }
 
   expect summary(history).contains(" would show {backward} message")
+}
+
+type Tally = Int where 0 <= it <= 2000
+
+test "each number in the summary reads back as plain digits" (
+  backward: Tally,
+  refused: Tally,
+  lost: Tally,
+) {
+  (message, stamp) = (Message { number: 1, kind: :plain, from: 1, to: 0 }, Stamp { time: 1 })
+  receipt = Entry { time: 1, node: 0, wall: 0, stamp, event: :receipt(message, stamp, 1) }
+  refusals = List.filled(refused, Note { time: 1, node: 0, incident: :refused(:local, :down) })
+  losses = List.filled(lost, Note { time: 1, node: 1, incident: :lost(message) })
+  line = summary(History { entries: List.filled(backward, receipt), notes: refusals + losses })
+  expect line.words().filter_map(word => word.to_int()) == [backward, refused, lost, backward]
+  expect line.contains(if backward == 1 { " message received" } else { " messages received" })
 }
 
 fn fault_line(fault: Fault) -> Text { fault_text(fault, ["a", "b", "c"]) }
