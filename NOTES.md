@@ -65,6 +65,7 @@
 - Apart from the ceiling, a shut-down is a crash, and all that's said here of crashes holds for it.
 - Rounds of probes go by true time, so even a node whose clock has stopped sends them.
 - A clock's reading is rounded down to the millisecond, but a change of drift loses no fraction.
+- No number in the history or its last line has commas.
 - If a setting is given twice, the last one holds for the whole run.
 - A node times its startup wait by its own clock. If that has stopped, it waits until it's answered.
 - The end of a startup wait is listed when it's next noticed, at the node's next event or probe, or

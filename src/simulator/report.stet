@@ -121,9 +121,9 @@ fn summary(history: History) -> Text {
     entry.event is :receipt(_, _, sender_wall) and entry.wall < sender_wall
   })
 
+  noun = if backward == 1 { "message" } else { "messages" }
   "{history.entries.size} stamped, {refused} refused, {lost} lost. "
-    + "Wall clocks alone would show {backward.with_noun("message", "messages")} received before "
-    + "being sent.\n"
+    + "Wall clocks alone would show {backward} {noun} received before being sent.\n"
 }
 
 pub fn render(history: History, names: [Text]) -> Text {
