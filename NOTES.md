@@ -1,12 +1,7 @@
 # Notes
 
 ## Open questions
-- **May a shut-down stop short of the wall clock?** The ticket lowers the ceiling to the wall clock's
-  reading. But a node's last stamp can be later than that, after a backward jump, a message from a
-  fast neighbor or a restart, and its next stamp could then repeat or go back. Rule 2 comes first,
-  so the ceiling falls no lower than the last stamp's time, and the line gives how far it really
-  fell. A node that hasn't stamped since it started gives nothing back: its disk doesn't say which
-  stamps under the ceiling it has issued.
+None.
 
 ## Rules that must always hold
 1. An accepted message's receipt is stamped later than its sending.
@@ -120,3 +115,13 @@ The owner has decided these:
 - An isolated member's clock counts toward admitting a joiner, like any member's. So if a runaway is
   the last member, a joiner with a true clock is kept out until the runaway is mended, and one that
   shares the runaway's error is admitted, and then frees it.
+- A shut-down may stop short of the wall clock, since stamps must never go back. The ceiling falls
+  no lower than the last stamp's time, and the line gives how far it really fell. A node that hasn't
+  stamped since it started gives nothing back: its disk doesn't say which stamps under the ceiling
+  it has issued.
+- Gaps 2 to 9 and 11 to 15 in REVIEWS.md stay as they are. Those that no line above gives are:
+  - A node times a round trip by its own clock, so a racing one can be admitted or freed while it's
+    further off than the true round trip.
+  - A `startup-wait` that's shorter than a round trip ends before any answer can arrive.
+  - A good node passes on a fast neighbor's lead, so a slow neighbor may refuse its message.
+  - If every member is dead for good, none can be replaced.

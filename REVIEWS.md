@@ -1,4 +1,6 @@
 # Reviews
+The owner has answered all the gaps below. Gaps 1, 10, 16 and 17 have been mended, apart from the
+limits that README.md gives. The others stay as they are, and NOTES.md records that as decided.
 
 ## 2027-01-06, at a8b0e78
 **No bug was found.** Tried, on the built program:
