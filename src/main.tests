@@ -1,5 +1,5 @@
 // These tests run the real main on a simulated machine.
-import server/scenarios { CommandResult, run_command, start_command }
+import server/scenarios { CommandResult, run_command, start_command, write_file }
 
 const runaway: Str = embed "../examples/runaway.txt"
 const runaway_output: Str = embed "../examples/runaway.out"
@@ -28,9 +28,14 @@ test "a bad scenario prints no history" with scenarios {
       exit_code: 1,
       stderr: "causal: the scenario names no nodes: begin it with 'nodes a b c'\n",
     }
+  })
+}
 
-    expect run_command("x")
-      == CommandResult { exit_code: 2, stderr: "causal: \"x\": no such file or folder\n" }
+test "a missing file is named, and ends the tool with 2" with scenarios {
+  name = each("x", "missing.txt")
+  with_tool(() => {
+    expect run_command(name)
+      == CommandResult { exit_code: 2, stderr: "causal: \"{name}\": no such file or folder\n" }
   })
 }
 
@@ -1069,5 +1074,220 @@ test "the last line has no commas in its numbers" with scenarios {
     expect printed.lines().last()
       == "2000 stamped, 0 refused, 0 lost. "
         + "Wall clocks alone would show 1000 messages received before being sent."
+  })
+}
+
+test "a cut loses what's sent while it lasts, but not what's on its way" with scenarios {
+  input = """
+    nodes a b c
+    1s request a b
+    1002ms cut a b
+    1100ms send a b
+    1100ms send a c
+    1200ms heal b
+    1300ms send b a
+    """
+  expect_history(input, """
+    History, in stamp order
+    STAMP    NODE   WALL   TRUE  EVENT
+    1.000#0  a     1.000  1.000  send m1 (request) to b
+    1.005#0  b     1.005  1.005  receive m1 (request) from a, stamped 1.000#0
+    1.005#1  b     1.005  1.005  send m2 (reply to m1) to a
+    1.100#0  a     1.100  1.100  send m3 to b
+    1.100#1  a     1.100  1.100  send m4 to c
+    1.105#0  c     1.105  1.105  receive m4 from a, stamped 1.100#1
+    1.300#0  b     1.300  1.300  send m5 to a
+    1.305#0  a     1.305  1.305  receive m5 from b, stamped 1.300#0
+
+    Refusals and faults, in the order they happened
+     TRUE  NODE  INCIDENT
+    1.002  a     link with b cut
+    1.005  b     LOST m2 (reply to m1) to a: the link is cut
+    1.100  a     LOST m3 to b: the link is cut
+    1.200  b     all links healed
+
+    8 stamped, 0 refused, 2 lost. Wall clocks alone would show 0 messages received before being sent.
+    """)
+}
+
+test "a stamp is accepted up to max-offset ahead, and a refused one moves no clock" with scenarios {
+  input = """
+    nodes a b c
+    set max-offset 50ms
+    0s drift c +100%
+    55ms send c a
+    56ms send c b
+    70ms local a
+    70ms local b
+    """
+  expect_history(input, """
+    History, in stamp order
+    STAMP    NODE   WALL   TRUE  EVENT
+    0.070#0  b     0.070  0.070  local event
+    0.110#0  c     0.110  0.055  send m1 to a
+    0.110#1  a     0.060  0.060  receive m1 from c, stamped 0.110#0
+    0.110#2  a     0.070  0.070  local event
+    0.112#0  c     0.112  0.056  send m2 to b
+
+    Refusals and faults, in the order they happened
+     TRUE  NODE  INCIDENT
+    0.000  c     drift set to +100%
+    0.061  b     REFUSED receive m2 from c, stamped 0.112#0: 0.051s in the future
+
+    5 stamped, 1 refused, 0 lost. Wall clocks alone would show 1 message received before being sent.
+    """)
+}
+
+test "a broken disk refuses only the events that pass the ceiling" with scenarios {
+  input = """
+    nodes a b
+    1s local a
+    1s break-disk a
+    1100ms local a
+    1101ms local a
+    1200ms request b a
+    1300ms mend-disk a
+    1300ms send a b
+    """
+  expect_history(input, """
+    History, in stamp order
+    STAMP    NODE   WALL   TRUE  EVENT
+    1.000#0  a     1.000  1.000  local event
+    1.100#0  a     1.100  1.100  local event
+    1.200#0  b     1.200  1.200  send m1 (request) to a
+    1.300#0  a     1.300  1.300  send m2 to b
+    1.305#0  b     1.305  1.305  receive m2 from a, stamped 1.300#0
+
+    Refusals and faults, in the order they happened
+     TRUE  NODE  INCIDENT
+    1.000  a     disk broken
+    1.101  a     REFUSED local event: the ceiling can't be saved
+    1.205  a     REFUSED receive m1 (request) from b, stamped 1.200#0: the ceiling can't be saved
+    1.300  a     disk mended
+
+    5 stamped, 2 refused, 0 lost. Wall clocks alone would show 0 messages received before being sent.
+    """)
+}
+
+test "a node that hears nobody stamps as soon as its startup wait is over" with scenarios {
+  input = """
+    nodes a b c
+    set startup-wait 7s
+    0s cut c
+    0s restart c
+    6999ms local c
+    7s local c
+    """
+  expect_history(input, """
+    History, in stamp order
+    STAMP    NODE   WALL   TRUE  EVENT
+    7.000#0  c     7.000  7.000  local event
+
+    Refusals and faults, in the order they happened
+     TRUE  NODE  INCIDENT
+    0.000  c     all links cut
+    0.000  c     restarted
+    0.000  c     starting: waiting for its neighbors' clocks
+    6.999  c     REFUSED local event: the node is starting
+    7.000  c     trusted: 0 of 2 neighbors disagree
+
+    1 stamped, 1 refused, 0 lost. Wall clocks alone would show 0 messages received before being sent.
+    """)
+}
+
+test "when a pair's runaway is retired, the survivor stays stopped until a spare joins"
+    with scenarios {
+  input = """
+    nodes a b
+    spares c
+    1s clock b +1h
+    3s local a
+    3s retire b
+    60s local a
+    61s join c
+    62s send a c
+    """
+  expect_history(input, """
+    History, in stamp order
+    STAMP     NODE    WALL    TRUE  EVENT
+    62.000#0  a     62.000  62.000  send m1 to c
+    62.005#0  c     62.005  62.005  receive m1 from a, stamped 62.000#0
+
+    Refusals and faults, in the order they happened
+      TRUE  NODE  INCIDENT
+     1.000  b     clock set to true time +3600.000s
+     1.000  b     ISOLATED: 1 of 1 neighbors disagree
+     1.010  a     ISOLATED: 1 of 1 neighbors disagree
+     3.000  a     REFUSED local event: the node is isolated
+     3.000  b     retired
+     3.000  a     starting: waiting for its neighbors' clocks
+    60.000  a     REFUSED local event: the node is starting
+    61.000  c     joining
+    61.010  c     admitted: 1 of 1 members agree
+    61.020  a     trusted: 0 of 1 neighbors disagree
+
+    2 stamped, 2 refused, 0 lost. Wall clocks alone would show 0 messages received before being sent.
+    """)
+}
+
+test "a shut-down stops short of a stamp that a fast neighbor's message moved ahead"
+    with scenarios {
+  input = """
+    nodes a b c
+    set ceiling-lead 500ms
+    0s clock b +300ms
+    1s send b a
+    1020ms shut-down a
+    1030ms restart a
+    1050ms local a
+    """
+  expect_history(input, """
+    History, in stamp order
+    STAMP    NODE   WALL   TRUE  EVENT
+    1.300#0  b     1.300  1.000  send m1 to a
+    1.300#1  a     1.005  1.005  receive m1 from b, stamped 1.300#0
+    1.301#0  a     1.050  1.050  local event
+
+    Refusals and faults, in the order they happened
+     TRUE  NODE  INCIDENT
+    0.000  b     clock set to true time +0.300s
+    1.020  a     shut down: ceiling lowered by 0.205s
+    1.030  a     restarted
+    1.030  a     starting: waiting for its neighbors' clocks
+    1.040  a     trusted: 0 of 2 neighbors disagree
+
+    3 stamped, 0 refused, 0 lost. Wall clocks alone would show 1 message received before being sent.
+    """)
+}
+
+test "steps run in order of time, the last setting holds, and a message can overtake"
+    with scenarios {
+  plan = """
+    nodes a b
+    set delay 1s
+    200ms send a b
+    100ms send a b
+    150ms delay a b 10ms
+    0s clock b -400ms
+    set delay 300ms
+    """
+  printed = """
+    History, in stamp order
+    STAMP    NODE    WALL   TRUE  EVENT
+    0.100#0  a      0.100  0.100  send m1 to b
+    0.200#0  a      0.200  0.200  send m2 to b
+    0.200#1  b     -0.190  0.210  receive m2 from a, stamped 0.200#0
+    0.200#2  b      0.000  0.400  receive m1 from a, stamped 0.100#0
+
+    Refusals and faults, in the order they happened
+     TRUE  NODE  INCIDENT
+    0.000  b     clock set to true time -0.400s
+    0.150  a     delay to b set to 0.010s
+
+    4 stamped, 0 refused, 0 lost. Wall clocks alone would show 2 messages received before being sent.
+    """
+  with_tool(() => {
+    write_file("plan.txt", plan)
+    expect run_command("plan.txt") == CommandResult { stdout: "{printed}\n" }
   })
 }
