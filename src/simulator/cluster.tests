@@ -1,7 +1,9 @@
 import ./model { expected_history }
 import ./parse { parse }
 import ./scenario { Action, Scenario, Step }
-import ./storms { any_storm, minority_size, storm, storm_on, with_turnover }
+import ./storms {
+  minority_size, storm_with_or_without_turnover, storm_with_turnover, storm_without_turnover,
+}
 
 // Runs steps, with `;` between them, on the nodes a, b and c.
 fn run_steps(steps: Str) -> History { run(parse("nodes a b c\n" + steps.replace(";", "\n"))) }
@@ -380,7 +382,7 @@ test "the longest times and the fastest clocks don't overflow" {
 }
 
 test "in any storm, the history is the plain model's" (seed: u32, bad_clocks: storms.BadClocks) {
-  scenario = any_storm(seed, bad_clocks)
+  scenario = storm_with_or_without_turnover(seed, bad_clocks)
   expect run(scenario) == expected_history(scenario)
 }
 
@@ -397,7 +399,7 @@ test "a storm that begins late has the plain model's history, however slow its l
   delay: u8,
 ) {
   // It begins within 16 rounds, and a round trip lasts for up to 4.
-  var scenario = any_storm(seed, :everywhere)
+  var scenario = storm_with_or_without_turnover(seed, :everywhere)
   scenario.delay = scenario.probe_every * delay / 128
   late = postponed(scenario, scenario.probe_every * start / 16)
   expect run(late) == expected_history(late)
@@ -445,14 +447,14 @@ test "a storm that begins any number of years later ends as soon, and only its t
   years: Years,
 ) {
   // A minute outlasts any storm's first startup wait, and a year is a whole number of its rounds.
-  early = postponed(any_storm(seed, :everywhere), 60_000)
+  early = postponed(storm_with_or_without_turnover(seed, :everywhere), 60_000)
   by = years * 365 * 86_400_000
   expect run(postponed(early, by)) == later_history(run(early), by)
 }
 
 test "in any storm, the history puts causes first" (seed: u32) {
   var sendings = Map<Int, Stamp>(), latest = Map<NodeId, Entry>()
-  scenario = any_storm(seed, :everywhere)
+  scenario = storm_with_or_without_turnover(seed, :everywhere)
   entries = run(scenario).entries
   expect entries.map(entry => entry.stamp).is_sorted()
   for entry in entries {
@@ -473,7 +475,7 @@ test "in any storm, the history puts causes first" (seed: u32) {
 }
 
 test "in any storm, each step and each message is accounted for once" (seed: u32) {
-  scenario = any_storm(seed, :everywhere)
+  scenario = storm_with_or_without_turnover(seed, :everywhere)
   history = run(scenario)
   stamped = history.entries.map(entry => entry.event)
   var attempts = copy stamped, ended = List<Int>()
@@ -505,7 +507,7 @@ test "in any storm, each step and each message is accounted for once" (seed: u32
 }
 
 test "a minority of bad clocks can't isolate the others, or drag their stamps away" (seed: u32) {
-  scenario = storm(seed, :in_a_minority)
+  scenario = storm_without_turnover(seed, :in_a_minority)
   history = run(scenario)
   first_good = minority_size(scenario)
   for note in history.notes {
@@ -524,7 +526,7 @@ test "a minority of bad clocks can't isolate the others, or drag their stamps aw
 test "in any storm, only members stamp, are judged or are counted, and most admit each" (
   seed: u32,
 ) {
-  scenario = with_turnover(storm(seed, :everywhere), seed)
+  scenario = storm_with_turnover(seed, :everywhere)
   history = run(scenario)
   everyone = List.filled_by(scenario.names.size, node => NodeId(node))
   var members = Set.of(everyone).difference(scenario.spares), since = 0
@@ -597,7 +599,7 @@ fn expect_new_members_heard(cluster: Cluster, scenario: Scenario, edit notes_see
 }
 
 test "in any storm, each running member in reach hears a new one within a round trip" (seed: u32) {
-  scenario = with_turnover(storm(seed, :everywhere), seed)
+  scenario = storm_with_turnover(seed, :everywhere)
   var cluster = Cluster(scenario), notes_seen = 0
   for step in scenario.steps {
     while cluster.advance(step.time) {
@@ -632,7 +634,7 @@ test "whoever is replaced, and whenever, a jump is seen a round trip after the a
 }
 
 test "in any storm, a node that's shut down stamps nothing until it's started" (seed: u32) {
-  history = run(any_storm(seed, :everywhere))
+  history = run(storm_with_or_without_turnover(seed, :everywhere))
   for index, stop in history.notes {
     if stop.incident is not :shut_down(_) { continue }
     start = history.notes[index..].first_where(note => {
@@ -660,7 +662,7 @@ fn keeps_in_touch(step: Step, scenario: Scenario) -> Bool {
 }
 
 test "a node in touch with a good majority never stamps from a clock that's far off" (seed: u32) {
-  rough = storm(seed, :in_a_minority)
+  rough = storm_without_turnover(seed, :in_a_minority)
   scenario = Scenario { ..rough, steps: rough.steps.filter(step => keeps_in_touch(step, rough)) }
   round_trip = 2 * scenario.delay
   for entry in run(scenario).entries {
@@ -676,7 +678,7 @@ test "a node in touch with a good majority never stamps from a clock that's far 
 }
 
 test "an isolated runaway stamps nothing in any storm that leaves its clock far off" (seed: u32) {
-  var scenario = storm(seed, :everywhere)
+  var scenario = storm_without_turnover(seed, :everywhere)
   if scenario.names.size == 1 { return }  // It has nobody to isolate it.
 
   // No clock in a storm gains or loses anything like a year.
@@ -687,7 +689,7 @@ test "an isolated runaway stamps nothing in any storm that leaves its clock far 
 }
 
 test "a runaway with a good member beside it never stamps or is admitted" (seed: u32) {
-  var scenario = with_turnover(storm(seed, :everywhere), seed)
+  var scenario = storm_with_turnover(seed, :everywhere)
   if scenario.names.size == 1 { return }
 
   // Node 1 stays a member, and node 0 is the runaway.
@@ -737,7 +739,7 @@ fn who_stamps(take scenario: Scenario, pause: Millis) -> List<NodeId> {
 }
 
 test "once any storm is mended all rejoin, and new runaways alone are stopped" (seed: u32) {
-  var scenario = storm(seed, :everywhere)
+  var scenario = storm_without_turnover(seed, :everywhere)
   mend_everything(edit scenario)
   everyone = List.filled_by(scenario.names.size, node => NodeId(node))
   until_heard = scenario.probe_every + 2 * scenario.delay
@@ -756,7 +758,7 @@ test "once any storm is mended all rejoin, and new runaways alone are stopped" (
 }
 
 test "once any storm is mended, every node that joins is admitted, and all stamp" (seed: u32) {
-  var scenario = with_turnover(storm(seed, :everywhere), seed)
+  var scenario = storm_with_turnover(seed, :everywhere)
   mend_everything(edit scenario)
   everyone = List.filled_by(scenario.names.size, node => NodeId(node))
   for node in everyone { then(edit scenario, 0, :join(node)) }
@@ -764,36 +766,4 @@ test "once any storm is mended, every node that joins is admitted, and all stamp
   // Each round admits at least one, and then the others need a round to hear the last.
   until_heard = scenario.probe_every + 2 * scenario.delay
   expect who_stamps(scenario, everyone.size * until_heard) == everyone
-}
-
-test "the storms reach every way that shutting down, retiring and joining can go" {
-  setup = each(storms.Setup.all)
-  var seen = Set<Text>()
-  for seed in 0..10 {
-    for note in run(with_turnover(storm_on(setup, u32(seed), :everywhere), u32(seed))).notes {
-      if note.incident is :judged(verdict) { seen.add("{verdict}".cut('(').0) }
-      if note.incident is :ignored(obstacle) { seen.add(obstacle.name) }
-      if note.incident is :shut_down(fall) {
-        seen.add(if fall > 0 { "fell" } else { "stayed" })
-      }
-    }
-  }
-
-  expect seen.keys().sorted() == [
-    "admitted", "already_down", "already_outside", "fell", "kept_out", "last_member", "not_outside",
-    "stayed",
-  ]
-}
-
-test "the storms reach every refusal" {
-  setup = each(storms.Setup.all)
-  var seen = Set<Text>()
-  for seed in 0..10 {
-    for note in run(storm_on(setup, u32(seed), :in_a_minority)).notes {
-      if note.incident is :refused(_, refusal) { seen.add("{refusal}".cut('(').0) }
-    }
-  }
-
-  expect seen.keys().sorted()
-    == ["ceiling_not_saved", "down", "isolated", "starting", "too_far_ahead"]
 }

@@ -1,6 +1,6 @@
 import ./cluster { run }
 import ./history { Entry, Note }
-import ./storms { any_storm }
+import ./storms { storm_with_or_without_turnover }
 
 // Reads a time such as -1.250 back into milliseconds.
 fn read_time(word: Str) -> Millis? {
@@ -29,7 +29,7 @@ fn tells_of(words: [Str], event: Event, names: [Text]) -> Bool {
 }
 
 test "each stamp, refusal and loss of any storm is printed, in order" (seed: u32) {
-  scenario = any_storm(seed, :everywhere)
+  scenario = storm_with_or_without_turnover(seed, :everywhere)
   (history, names) = (run(scenario), scenario.names)
   text = render(history, names)
   lines = text.lines()
@@ -64,7 +64,7 @@ test "each stamp, refusal and loss of any storm is printed, in order" (seed: u32
 }
 
 test "the summary counts the receipts whose wall clock is before their sending's" (seed: u32) {
-  scenario = any_storm(seed, :everywhere)
+  scenario = storm_with_or_without_turnover(seed, :everywhere)
   history = run(scenario)
   var wall_at_sending = Map<Int, Millis>(), backward = 0
   for entry in history.entries {

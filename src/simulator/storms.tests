@@ -1,7 +1,9 @@
-// Generated scenarios, with busy traffic and every kind of fault.
+// A storm is a generated scenario, with busy traffic and every kind of fault. A test that asks for
+// one runs once with each Setup.
 import random
 import ../core/settings { Settings }
 import ../core/stamp { Millis }
+import ./cluster { run }
 import ./scenario { Action, Fault, Scenario, Step }
 
 // Which nodes get clock faults. The others keep true time.
@@ -63,14 +65,9 @@ fn link_action(edit rng: random.Rng, scenario: Scenario, node: Size) -> Action {
 }
 
 // Five nodes with the default settings, or a cluster whose size and settings come from the seed.
-pub type Setup = usual | varied
+type Setup = usual | varied
 
-// A test that calls this runs once with each setup.
-pub fn storm(seed: u32, bad_clocks: BadClocks) -> Scenario {
-  storm_on(each(Setup.all), seed, bad_clocks)
-}
-
-pub fn storm_on(setup: Setup, seed: u32, bad_clocks: BadClocks) -> Scenario {
+fn storm_on_setup(setup: Setup, seed: u32, bad_clocks: BadClocks) -> Scenario {
   var rng = random.new(seed), time = 0
   var scenario = if setup == :usual {
     Scenario { names: node_names(5) }
@@ -95,8 +92,8 @@ pub fn storm_on(setup: Setup, seed: u32, bad_clocks: BadClocks) -> Scenario {
   scenario
 }
 
-// The same storm, with some spares, and with nodes that retire and join.
-pub fn with_turnover(take scenario: Scenario, seed: u32) -> Scenario {
+// Makes some of a storm's nodes spares, and adds steps in which nodes retire and join.
+fn add_turnover(take scenario: Scenario, seed: u32) -> Scenario {
   var rng = random.new(~seed)
   size = scenario.names.size
   founder = rng.below(size)
@@ -120,8 +117,49 @@ pub fn with_turnover(take scenario: Scenario, seed: u32) -> Scenario {
   scenario
 }
 
-// A test that calls this runs with each setup, both with and without turnover.
-pub fn any_storm(seed: u32, bad_clocks: BadClocks) -> Scenario {
-  scenario = storm(seed, bad_clocks)
-  if each(false, true) { with_turnover(scenario, seed) } else { scenario }
+pub fn storm_without_turnover(seed: u32, bad_clocks: BadClocks) -> Scenario {
+  storm_on_setup(each(Setup.all), seed, bad_clocks)
+}
+
+pub fn storm_with_turnover(seed: u32, bad_clocks: BadClocks) -> Scenario {
+  add_turnover(storm_without_turnover(seed, bad_clocks), seed)
+}
+
+// A test that calls this runs both ways.
+pub fn storm_with_or_without_turnover(seed: u32, bad_clocks: BadClocks) -> Scenario {
+  scenario = storm_without_turnover(seed, bad_clocks)
+  if each(false, true) { add_turnover(scenario, seed) } else { scenario }
+}
+
+test "the storms reach every way that shutting down, retiring and joining can go" {
+  setup = each(Setup.all)
+  var seen = Set<Text>()
+  for seed in 0..10 {
+    scenario = add_turnover(storm_on_setup(setup, u32(seed), :everywhere), u32(seed))
+    for note in run(scenario).notes {
+      if note.incident is :judged(verdict) { seen.add("{verdict}".cut('(').0) }
+      if note.incident is :ignored(obstacle) { seen.add(obstacle.name) }
+      if note.incident is :shut_down(fall) {
+        seen.add(if fall > 0 { "fell" } else { "stayed" })
+      }
+    }
+  }
+
+  expect seen.keys().sorted() == [
+    "admitted", "already_down", "already_outside", "fell", "kept_out", "last_member", "not_outside",
+    "stayed",
+  ]
+}
+
+test "the storms reach every refusal" {
+  setup = each(Setup.all)
+  var seen = Set<Text>()
+  for seed in 0..10 {
+    for note in run(storm_on_setup(setup, u32(seed), :in_a_minority)).notes {
+      if note.incident is :refused(_, refusal) { seen.add("{refusal}".cut('(').0) }
+    }
+  }
+
+  expect seen.keys().sorted()
+    == ["ceiling_not_saved", "down", "isolated", "starting", "too_far_ahead"]
 }
