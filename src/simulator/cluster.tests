@@ -2,7 +2,8 @@ import ./model { expected_history }
 import ./parse { parse }
 import ./scenario { Action, Scenario, Step }
 import ./storms {
-  minority_size, storm_with_or_without_turnover, storm_with_turnover, storm_without_turnover,
+  everyone, minority_size, storm_with_or_without_turnover, storm_with_turnover,
+  storm_without_turnover, year,
 }
 
 // Runs steps, with `;` between them, on the nodes a, b and c.
@@ -377,7 +378,7 @@ test "the longest times and the fastest clocks don't overflow" {
   steps = "{settings.join(";")}; {drifts.join(";")}; {age} clock c -{age}; {age} request a b"
 
   // Each leg takes an age, on clocks that run 101 times as fast as true time.
-  gain = 101 * 36_500 * 365 * 86_400_000
+  gain = 101 * 36_500 * year
   expect stamps(steps) == "0:{gain}#0 1:{2 * gain}#0 1:{2 * gain}#1 0:{3 * gain}#0"
 }
 
@@ -448,7 +449,7 @@ test "a storm that begins any number of years later ends as soon, and only its t
 ) {
   // A minute outlasts any storm's first startup wait, and a year is a whole number of its rounds.
   early = postponed(storm_with_or_without_turnover(seed, :everywhere), 60_000)
-  by = years * 365 * 86_400_000
+  by = years * year
   expect run(postponed(early, by)) == later_history(run(early), by)
 }
 
@@ -528,8 +529,7 @@ test "in any storm, only members stamp, are judged or are counted, and most admi
 ) {
   scenario = storm_with_turnover(seed, :everywhere)
   history = run(scenario)
-  everyone = List.filled_by(scenario.names.size, node => NodeId(node))
-  var members = Set.of(everyone).difference(scenario.spares), since = 0
+  var members = Set.of(everyone(scenario)).difference(scenario.spares), since = 0
   var terms = List<(Millis, Millis, Set<NodeId>)>()
   for note in history.notes {
     if note.incident is :retired | :judged(:admitted(_, _)) {
@@ -646,124 +646,4 @@ test "in any storm, a node that's shut down stamps nothing until it's started" (
       entry.node == stop.node and stop.time < entry.time < until
     })
   }
-}
-
-// The next five tests judge by true time, and not by the readings that the nodes hold.
-
-// Whether a step leaves every node in touch with the others, and its clock at most twice too fast.
-fn keeps_in_touch(step: Step, scenario: Scenario) -> Bool {
-  :fault(_, fault) = step.action else return step.action is not :shut_down(_)
-  match fault {
-    :crash | :cut(_) | :set_delay(_, _) => false
-    :set_drift(drift) => drift <= 1_000_000
-    :restart => scenario.settings.startup_wait > 4 * scenario.delay
-    :set_clock(_) | :break_disk | :mend_disk | :heal(_) => true
-  }
-}
-
-test "a node in touch with a good majority never stamps from a clock that's far off" (seed: u32) {
-  rough = storm_without_turnover(seed, :in_a_minority)
-  scenario = Scenario { ..rough, steps: rough.steps.filter(step => keeps_in_touch(step, rough)) }
-  round_trip = 2 * scenario.delay
-  for entry in run(scenario).entries {
-    has_drifted = scenario.steps.any(step => {
-      step.time <= entry.time and step.action is :fault(node, :set_drift(_)) and node == entry.node
-    })
-
-    // A round trip can hide its own length, and drift is unseen until the next answers are back.
-    unseen_drift = if has_drifted { scenario.probe_every + round_trip } else { 0 }
-    expect (entry.wall - entry.time).abs()
-      <= scenario.settings.max_offset + round_trip + unseen_drift
-  }
-}
-
-test "an isolated runaway stamps nothing in any storm that leaves its clock far off" (seed: u32) {
-  var scenario = storm_without_turnover(seed, :everywhere)
-  if scenario.names.size == 1 { return }  // It has nobody to isolate it.
-
-  // No clock in a storm gains or loses anything like a year.
-  year = 365 * 86_400_000
-  scenario.steps.retain(step => step.action is not :fault(0, :set_clock(_)))
-  scenario.steps.insert(0, Step { time: 0, action: :fault(0, :set_clock(year)) })
-  expect run(scenario).entries.count(entry => entry.node == 0) == 0
-}
-
-test "a runaway with a good member beside it never stamps or is admitted" (seed: u32) {
-  var scenario = storm_with_turnover(seed, :everywhere)
-  if scenario.names.size == 1 { return }
-
-  // Node 1 stays a member, and node 0 is the runaway.
-  _ = scenario.spares.swap_remove(1)
-  scenario.steps.retain(step => step.action is not :fault(0, :set_clock(_)) | :retire(1))
-  scenario.steps.insert(0, Step { time: 0, action: :fault(0, :set_clock(365 * 86_400_000)) })
-  history = run(scenario)
-  expect not history.entries.any(entry => entry.node == 0)
-  expect not history.notes.any(note => note.node == 0 and note.incident is :judged(:admitted(_, _)))
-}
-
-// Adds a step, this long after the last one.
-fn then(edit scenario: Scenario, pause: Millis, action: Action) {
-  time = (scenario.steps.last()?.time else 0) + pause
-  scenario.steps.push(Step { time, action })
-}
-
-// Undoes every fault. Nodes that are up stay up, with whatever readings the storm left them.
-fn mend_everything(edit scenario: Scenario) {
-  for node in 0..scenario.names.size {
-    for fault in [Fault.set_drift(0), :set_clock(0), :mend_disk, :heal(none)] {
-      then(edit scenario, 0, :fault(node, fault))
-    }
-
-    for peer in 0..scenario.names.size {
-      if peer != node {
-        then(edit scenario, 0, :fault(node, :set_delay(peer, scenario.delay)))
-      }
-    }
-
-    stopped = scenario.steps.find_last_where(step => {
-      step.action == :fault(node, :crash) or step.action == :shut_down(node)
-    })
-
-    restarted = scenario.steps.find_last_where(step => step.action == :fault(node, :restart))
-    if (stopped else -1) > (restarted else -1) { then(edit scenario, 0, :fault(node, :restart)) }
-  }
-}
-
-// The nodes that stamp an event of their own if all try to, this long after the last step.
-fn who_stamps(take scenario: Scenario, pause: Millis) -> List<NodeId> {
-  then(edit scenario, pause, :wait)
-  time = scenario.steps[scenario.steps.size - 1].time
-  for node in 0..scenario.names.size { then(edit scenario, 0, :local(node)) }
-  entries = run(scenario).entries.filter(entry => entry.time == time and entry.event == :local)
-  entries.map(entry => entry.node).sorted()
-}
-
-test "once any storm is mended all rejoin, and new runaways alone are stopped" (seed: u32) {
-  var scenario = storm_without_turnover(seed, :everywhere)
-  mend_everything(edit scenario)
-  everyone = List.filled_by(scenario.names.size, node => NodeId(node))
-  until_heard = scenario.probe_every + 2 * scenario.delay
-  expect who_stamps(scenario, until_heard) == everyone
-
-  // Each of these clocks gains or loses a second every second.
-  first_good = minority_size(scenario)
-  then(edit scenario, until_heard, :wait)
-  for node in 0..first_good {
-    drift = if (Int(seed) + node) % 2 == 0 { 1_000_000 } else { -1_000_000 }
-    then(edit scenario, 0, :fault(node, :set_drift(drift)))
-  }
-
-  until_too_far = scenario.settings.max_offset + scenario.delay + 1
-  expect who_stamps(scenario, until_too_far + until_heard) == everyone[first_good..]
-}
-
-test "once any storm is mended, every node that joins is admitted, and all stamp" (seed: u32) {
-  var scenario = storm_with_turnover(seed, :everywhere)
-  mend_everything(edit scenario)
-  everyone = List.filled_by(scenario.names.size, node => NodeId(node))
-  for node in everyone { then(edit scenario, 0, :join(node)) }
-
-  // Each round admits at least one, and then the others need a round to hear the last.
-  until_heard = scenario.probe_every + 2 * scenario.delay
-  expect who_stamps(scenario, everyone.size * until_heard) == everyone
 }

@@ -4,13 +4,20 @@ import random
 import ../core/settings { Settings }
 import ../core/stamp { Millis }
 import ./cluster { run }
+import ./network { NodeId }
 import ./scenario { Action, Fault, Scenario, Step }
+
+pub const year: Millis = 365 * 86_400_000
 
 // Which nodes get clock faults. The others keep true time.
 pub type BadClocks = everywhere | in_a_minority
 
 // The greatest number of nodes that's less than half. A storm's minority is its first nodes.
 pub fn minority_size(scenario: Scenario) -> Int { (scenario.names.size - 1) / 2 }
+
+pub fn everyone(scenario: Scenario) -> List<NodeId> {
+  List.filled_by(scenario.names.size, node => NodeId(node))
+}
 
 fn pick<T: Copy>(edit rng: random.Rng, choices: [T]) -> T { choices[rng.below(choices.size)] }
 
