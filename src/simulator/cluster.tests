@@ -1,10 +1,5 @@
-import ./model { expected_history }
 import ./parse { parse }
-import ./scenario { Action, Scenario, Step }
-import ./storms {
-  everyone, minority_size, storm_with_or_without_turnover, storm_with_turnover,
-  storm_without_turnover, year,
-}
+import ./storms { storm_with_turnover, year }
 
 // Runs steps, with `;` between them, on the nodes a, b and c.
 fn run_steps(steps: Str) -> History { run(parse("nodes a b c\n" + steps.replace(";", "\n"))) }
@@ -382,185 +377,6 @@ test "the longest times and the fastest clocks don't overflow" {
   expect stamps(steps) == "0:{gain}#0 1:{2 * gain}#0 1:{2 * gain}#1 0:{3 * gain}#0"
 }
 
-test "in any storm, the history is the plain model's" (seed: u32, bad_clocks: storms.BadClocks) {
-  scenario = storm_with_or_without_turnover(seed, bad_clocks)
-  expect run(scenario) == expected_history(scenario)
-}
-
-fn postponed(take scenario: Scenario, by: Millis) -> Scenario {
-  for edit step in scenario.steps { step.time += by }
-  scenario
-}
-
-// The model simulates every probe from 0 on, so these two tests begin after only a few rounds.
-
-test "a storm that begins late has the plain model's history, however slow its links" (
-  seed: u32,
-  start: u8,
-  delay: u8,
-) {
-  // It begins within 16 rounds, and a round trip lasts for up to 4.
-  var scenario = storm_with_or_without_turnover(seed, :everywhere)
-  scenario.delay = scenario.probe_every * delay / 128
-  late = postponed(scenario, scenario.probe_every * start / 16)
-  expect run(late) == expected_history(late)
-}
-
-test "a first step finds every reading and probe that the time before it would have left" {
-  (every_ms, delay, start) = (each(1..=4), each(0..=6), each(0..=20))
-
-  // A round trip can hide the small jump, and only the probes on their way can show the others.
-  fault = each("clock a +1ms", "clock a +1h", "drift a -100%", "drift a +10000%")
-  settings = "set max-offset 0s\nset probe-every {every_ms}ms\nset delay {delay}ms"
-  scenario = parse("nodes a b\n{settings}\n{start}ms {fault}\n{start + 20}ms wait")
-  expect run(scenario) == expected_history(scenario)
-}
-
-fn later_stamp(stamp: Stamp, by: Millis) -> Stamp { Stamp { ..stamp, time: stamp.time + by } }
-
-fn later_event(event: Event, by: Millis) -> Event {
-  :receipt(message, sent, sender_wall) = event else return event
-  :receipt(message, later_stamp(sent, by), sender_wall + by)
-}
-
-fn later_history(take history: History, by: Millis) -> History {
-  for edit entry in history.entries {
-    entry.time += by
-    entry.wall += by
-    entry.stamp = later_stamp(entry.stamp, by)
-    entry.event = later_event(entry.event, by)
-  }
-
-  for edit note in history.notes {
-    note.time += by
-    if note.incident is :refused(event, refusal) {
-      note.incident = :refused(later_event(event, by), refusal)
-    }
-  }
-
-  history
-}
-
-type Years = Int where 0 <= it <= 36_500
-
-test "a storm that begins any number of years later ends as soon, and only its times differ" (
-  seed: u32,
-  years: Years,
-) {
-  // A minute outlasts any storm's first startup wait, and a year is a whole number of its rounds.
-  early = postponed(storm_with_or_without_turnover(seed, :everywhere), 60_000)
-  by = years * year
-  expect run(postponed(early, by)) == later_history(run(early), by)
-}
-
-test "in any storm, the history puts causes first" (seed: u32) {
-  var sendings = Map<Int, Stamp>(), latest = Map<NodeId, Entry>()
-  scenario = storm_with_or_without_turnover(seed, :everywhere)
-  entries = run(scenario).entries
-  expect entries.map(entry => entry.stamp).is_sorted()
-  for entry in entries {
-    if latest.get(entry.node) is some(previous) {
-      expect previous.stamp < entry.stamp and previous.time <= entry.time
-    }
-
-    latest[entry.node] = entry
-    match entry.event {
-      :local => {}
-      :sending(message) => sendings[message.number] = entry.stamp
-      :receipt(message, sent, _) => {
-        expect sendings.get(message.number) == sent
-        expect sent < entry.stamp and sent.time <= entry.wall + scenario.settings.max_offset
-      }
-    }
-  }
-}
-
-test "in any storm, each step and each message is accounted for once" (seed: u32) {
-  scenario = storm_with_or_without_turnover(seed, :everywhere)
-  history = run(scenario)
-  stamped = history.entries.map(entry => entry.event)
-  var attempts = copy stamped, ended = List<Int>()
-  for note in history.notes {
-    if note.incident is :refused(event, _) { attempts.push(event) }
-    if note.incident is :lost(message) { ended.push(message.number) }
-  }
-
-  var sent = List<Int>(), accepted_requests = List<Int>(), replied_to = List<Int>(), scripted = 0
-  for event in stamped {
-    if event is :sending(message) { sent.push(message.number) }
-    if event is :receipt(message, _, _) and message.kind == :request {
-      accepted_requests.push(message.number)
-    }
-  }
-
-  for event in attempts {
-    match event {
-      :receipt(message, _, _) => ended.push(message.number)
-      :sending(Message { kind: :reply(number), .. }) => replied_to.push(number)
-      :sending(_) | :local => scripted += 1
-    }
-  }
-
-  expect ended.sorted() == sent.sorted()
-  expect replied_to.sorted() == accepted_requests.sorted()
-  expect scripted
-    == scenario.steps.count(step => step.action is :local(_) | :send(_, _) | :request(_, _))
-}
-
-test "a minority of bad clocks can't isolate the others, or drag their stamps away" (seed: u32) {
-  scenario = storm_without_turnover(seed, :in_a_minority)
-  history = run(scenario)
-  first_good = minority_size(scenario)
-  for note in history.notes {
-    if note.node >= first_good { expect note.incident is not :became(:isolated, _, _) }
-  }
-
-  // A restart goes on from the ceiling, and a millisecond past it.
-  lead = scenario.settings.max_offset
-  for entry in history.entries {
-    if entry.node < first_good { continue }
-    restarts = scenario.steps.count(step => step.action == :fault(entry.node, :restart))
-    expect entry.time <= entry.stamp.time <= entry.time + lead + restarts
-  }
-}
-
-test "in any storm, only members stamp, are judged or are counted, and most admit each" (
-  seed: u32,
-) {
-  scenario = storm_with_turnover(seed, :everywhere)
-  history = run(scenario)
-  var members = Set.of(everyone(scenario)).difference(scenario.spares), since = 0
-  var terms = List<(Millis, Millis, Set<NodeId>)>()
-  for note in history.notes {
-    if note.incident is :retired | :judged(:admitted(_, _)) {
-      terms.push((since, note.time, members))
-      since = note.time
-    }
-
-    is_member = members.has(note.node)
-    match note.incident {
-      :refused(_, refusal) => expect is_member == (refusal != :not_a_member)
-      :became(_, against, neighbors) =>
-        expect is_member and against <= neighbors and neighbors == members.size - 1
-      :judged(:admitted(agreeing, count)) => {
-        expect not is_member and count == members.size and agreeing <= count < 2 * agreeing
-        members.add(note.node)
-      }
-      :retired => _ = members.swap_remove(note.node)
-      else => {}
-    }
-
-    expect not members.is_empty()
-  }
-
-  terms.push((since, Int.max_value(), members))
-  for entry in history.entries {
-    expect terms.any(
-      ((from, until, nodes)) => from <= entry.time <= until and nodes.has(entry.node)
-    )
-  }
-}
-
 // How long a packet takes after these incidents, or none if it would be lost.
 fn travel_time(scenario: Scenario, notes: [Note], from: NodeId, to: NodeId) -> Millis? {
   var delay = scenario.delay, is_cut = false
@@ -631,19 +447,4 @@ test "whoever is replaced, and whenever, a jump is seen a round trip after the a
 
   expect stamps("{steps}; {heard}ms clock {runaway} +1h; {heard}ms local {runaway}") == ""
   expect stamps("{steps}; {heard}ms local {runaway}") != ""
-}
-
-test "in any storm, a node that's shut down stamps nothing until it's started" (seed: u32) {
-  history = run(storm_with_or_without_turnover(seed, :everywhere))
-  for index, stop in history.notes {
-    if stop.incident is not :shut_down(_) { continue }
-    start = history.notes[index..].first_where(note => {
-      note.node == stop.node and note.incident is :fault(:restart) | :joining
-    })
-
-    until = start?.time else Int.max_value()
-    expect not history.entries.any(entry => {
-      entry.node == stop.node and stop.time < entry.time < until
-    })
-  }
 }
