@@ -4,13 +4,14 @@ import ./storms { storm_with_turnover, year }
 // Runs steps, with `;` between them, on the nodes a, b and c.
 fn run_steps(steps: Str) -> History { run(parse("nodes a b c\n" + steps.replace(";", "\n"))) }
 
-fn stamps(steps: Str) -> Text {
+// Each stamp, as node:time#counter. Nodes are numbered from 0.
+pub fn stamps(steps: Str) -> Text {
   entries = run_steps(steps).entries
   entries.map(entry => "{entry.node}:{entry.stamp.time}#{entry.stamp.counter}").join(" ")
 }
 
-// The refusals, losses and changes of standing, each with its node and time.
-fn troubles(steps: Str) -> Text {
+// The refusals, losses, changes of standing, verdicts and ignored steps, each as node@time.
+pub fn troubles(steps: Str) -> Text {
   var seen = List<Text>()
   for note in run_steps(steps).notes {
     what = match note.incident {
@@ -28,7 +29,7 @@ fn troubles(steps: Str) -> Text {
   seen.join(", ")
 }
 
-fn troubles_of(node: NodeId, steps: Str) -> Text {
+pub fn troubles_of(node: NodeId, steps: Str) -> Text {
   troubles(steps).split_text(", ").filter(trouble => trouble.starts_with("{node}@")).join(", ")
 }
 
@@ -65,16 +66,6 @@ test "a late answer doesn't free a runaway whose clock has stopped" {
   expect troubles(steps) == "2@2010 isolated, 2@11005 refused isolated"
 }
 
-test "a node that restarts alone stamps after its wait, and others refuse a bad stamp" {
-  expect troubles("0s cut c; 0s restart c; 0s clock c +1h; 2500ms heal c; 2500ms send c a")
-    == "2@0 starting, 2@2000 trusted, 0@2505 refused too_far_ahead(3599995)"
-}
-
-test "a clock that drifts and is mended while it's cut off is stopped until it hears again" {
-  steps = "0s cut c; 0s drift c +100%; 5s drift c 0%; 5s clock c 0s; 7s heal c; 9s wait"
-  expect troubles(steps) == "2@5000 isolated, 2@8010 trusted"
-}
-
 test "a stopped clock's startup wait ends only when its neighbors answer" {
   steps = "0s cut c; 0s drift c -100%; 0s restart c; 1m local c; 1m heal c; 62s wait"
   expect troubles(steps) == "2@0 starting, 2@60000 refused starting, 2@61010 isolated"
@@ -109,52 +100,6 @@ test "a broken disk keeps an isolation that has ended, until it's mended while t
   expect stamps("{freed}; 3s crash c; 3s mend-disk c; 3s restart c; 1m local c") == ""
   expect stamps("{freed}; 3s restart c; 3s mend-disk c; 1m local c") == ""
   expect stamps("{freed}; 3s mend-disk c; 3s restart c; 1m local c") == "2:60000#0"
-}
-
-test "a good node that hears only a bad one is held back until another agrees" {
-  expect troubles("0s crash a; 0s clock b +1h; 0s restart c; 5s local c; 5s restart a; 7s wait")
-    == "1@0 isolated, 2@0 starting, 2@5000 refused starting, 0@5000 starting, 2@5010 trusted, "
-      + "0@5010 trusted"
-}
-
-// The next seven tests show limits that README.md and NOTES.md give, and change with them.
-
-test "a jump goes unseen until the new members' answers are back" {
-  replaced = "spares d e; 3s join d; 3s join e; 3010ms retire b; 3010ms retire c"
-  expect stamps("{replaced}; 3019ms clock a +1h; 3019ms local a; 3020ms local a") == "0:3603019#0"
-}
-
-test "an old answer from a neighbor that once had the same error hides a jump" {
-  expect stamps("1s clock b +1h; 2500ms clock b 0s; 2600ms clock c +1h; 2700ms local c")
-    == "2:3602700#0"
-}
-
-test "clocks that go bad in turn isolate a good one until it hears that the first was mended" {
-  steps = "0s delay c a 300ms; 900ms clock c +1h; 1100ms clock c 0s; 1900ms clock b -1h; 3s wait"
-  expect troubles(steps)
-    == "2@900 isolated, 2@1100 trusted, 1@1900 isolated, 0@2010 isolated, 0@2305 trusted"
-}
-
-test "a racing clock can finish its startup wait before the answers are back" {
-  steps = "set delay 60ms; 0s drift c +10000%; 1s restart c; 1020ms local c; 2s wait"
-  expect troubles(steps) == "2@1000 starting, 2@1020 trusted, 2@1120 starting, 2@1120 isolated"
-  expect stamps(steps) == "2:103020#0"
-}
-
-test "a runaway is freed by round trips that are long enough to explain it" {
-  expect troubles("0s clock c +2s; 1500ms delay c a 3s; 6s wait") == "2@0 isolated, 2@5005 trusted"
-}
-
-test "a message that arrives in the millisecond of its sender's last ceiling can be refused" {
-  steps =
-    "set max-offset 50ms; set delay 0s; 1s local a; 1s restart a; 1s send a b; 1001ms send a c"
-  expect troubles(steps) == "0@1000 starting, 0@1000 trusted, 1@1000 refused too_far_ahead(51)"
-}
-
-test "when every clock is set back alike, a stamp that the receiver has passed is still refused" {
-  steps = "1m request a b; 61s local b; 61s clock a -1m; 61s clock b -1m; 61s clock c -1m; "
-    + "65s send a b"
-  expect troubles(steps).ends_with(", 1@65005 refused too_far_ahead(55005)")
 }
 
 test "when every clock is moved alike, all rejoin at the next probes" {
@@ -241,12 +186,6 @@ test "spares' clocks count neither for a member nor against it" {
   expect troubles("{far_off}; 0s clock c +1h; 5s wait") == "2@0 isolated"
 }
 
-test "a dead member keeps its vote until it's retired" {
-  steps = "0s crash b; 0s drift a +100%; 1m wait"
-  expect troubles_of(0, steps) == ""
-  expect troubles_of(0, "{steps}; 1m retire b") == "0@60000 isolated"
-}
-
 test "retiring all of a runaway's neighbors doesn't free it, but a good node goes on alone" {
   alone = "1s retire b; 1s retire c; 2s restart a; 1m local a"
   expect stamps("0s clock a +1h; {alone}") == ""
@@ -328,13 +267,6 @@ test "an admission ends an old isolation, on disk too unless that's broken" {
 test "being kept out isn't saved as an isolation" {
   steps = "spares x; 0s clock x +1h; 0s join x; 1s break-disk x; 1s clock x 0s; 2s cut x"
   expect stamps("{steps}; 2s restart x; 3s mend-disk x; 1m local x") == "3:60000#0"
-}
-
-// The owner has decided on this, and README.md warns of it.
-test "a runaway that's the last member keeps a good joiner out, and admits one like itself" {
-  steps = "0s clock a +1h; 0s retire b; 0s retire c; 0s clock c +1h; 1s join b; 2s join c; 4s wait"
-  expect troubles(steps)
-    == "0@0 isolated, 0@0 starting, 1@1010 kept_out(1, 1), 2@2010 admitted(1, 1), 0@2020 trusted"
 }
 
 test "stamps don't go back after a shut-down, though the clock has" {
