@@ -1,5 +1,5 @@
 // Runs a scenario: it carries packets between the machines, applies the faults and keeps a history.
-part cluster/membership, cluster/standings
+part cluster/faults, cluster/membership, cluster/standings
 
 import ../core/evidence { Now }
 import ../core/node {
@@ -266,52 +266,6 @@ fn Cluster.advance(edit self, deadline: Millis) -> Bool {
   @next_probes += @probe_every
   for node in 0..@servers.size { @probe_neighbors(node) }
   true
-}
-
-fn Cluster.set_cut(edit self, node: NodeId, peer: NodeId?, is_cut: Bool) {
-  if peer is some(other) { return @network.set_cut(node, other, is_cut) }
-  for other in 0..@servers.size { @network.set_cut(node, other, is_cut) }
-}
-
-spec fn has_just_started(cluster: Cluster, node: NodeId) -> Bool {
-  cluster.now(node).uptime == 0
-    and cluster.servers[node].machine.node is some(running)
-    and has_heard_nobody(running)
-}
-
-fn Cluster.restart(edit self, node: NodeId) {
-  claim has_just_started(self, node)
-
-  edit server = @servers[node]
-  server.clock.reboot(@time)
-  server.machine.boot()
-  server.noted_standing = none
-  @probe_neighbors(node)
-}
-
-fn Cluster.inject(edit self, node: NodeId, fault: Fault) {
-  claim if fault is :restart { has_just_started(self, node) }
-
-  @note(node, :fault(fault))
-  match fault {
-    :set_clock(offset) => @servers[node].clock.set_offset(@time, offset)
-    :set_drift(drift) => @servers[node].clock.set_drift(@time, drift)
-    :crash => @servers[node].machine.crash()
-    :restart => @restart(node)
-    :break_disk => @servers[node].machine.break_disk()
-    :mend_disk => @servers[node].machine.mend_disk()
-    :cut(peer) => @set_cut(node, peer, true)
-    :heal(peer) => @set_cut(node, peer, false)
-    :set_delay(to, delay) => @network.set_delay(node, to, delay)
-  }
-
-  @judge(node, @now(node))
-}
-
-fn Cluster.shut_down(edit self, node: NodeId) {
-  now = @now(node)
-  fall = @servers[node].machine.shut_down(now) else return @note(node, :ignored(:already_down))
-  @note(node, :shut_down(fall))
 }
 
 fn Cluster.act(edit self, action: Action) {

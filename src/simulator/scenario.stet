@@ -4,6 +4,9 @@ import ../core/stamp { Millis }
 import ./hardware_clock { Drift }
 import ./network { NodeId }
 
+// Something that's done to a node or its links, or undone. A fault always applies, and the history
+// lists it just as it was given. That's why a crash is one and a shut-down isn't: like `retire` and
+// `join`, a shut-down can be ignored, and its line says what came of it.
 pub type Fault =
   | set_clock(offset: Millis)  // The wall clock jumps to this far from true time.
   | set_drift(Drift)
