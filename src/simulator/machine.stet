@@ -44,7 +44,7 @@ pub type Machine {
   }
 
   // No crash, restart or disk fault changes who is a member.
-  claim every method except [retire, join, consider] { @role == old @role }
+  claim every method except [retire, join, consider_joiner] { @role == old @role }
   claim every method except [set_neighbor] { @is_neighbor == old @is_neighbor }
 
   claim every method { @settings == old @settings }
@@ -85,11 +85,11 @@ pub type Machine {
 
   // Only a review or an admission begins or ends an isolation, or going down or restarting while
   // the disk is broken.
-  claim every method except [review, consider, crash, shut_down, boot] {
+  claim every method except [review_member, consider_joiner, crash, shut_down, boot] {
     remembers_isolation(self) == remembers_isolation(old self)
   }
 
-  claim every method except [review, consider] {
+  claim every method except [review_member, consider_joiner] {
     if not @is_disk_broken { remembers_isolation(self) == remembers_isolation(old self) }
   }
 
@@ -185,7 +185,7 @@ pub fn Machine.join(edit self) {
 }
 
 // Gives the verdict on a joiner that's up, and makes it a member if it's admitted.
-pub fn Machine.consider(edit self, now: Now) -> Verdict? {
+pub fn Machine.consider_joiner(edit self, now: Now) -> Verdict? {
   spec is_admitted = result is some(:admitted(_, _))
   claim is_admitted == (old @role == :joining and old @node is some(was) and is_welcome(was, now))
   claim if is_admitted {
@@ -198,7 +198,7 @@ pub fn Machine.consider(edit self, now: Now) -> Verdict? {
   verdict = try (try @node).verdict(now)
   if verdict is :admitted(_, _) {
     @role = :member
-    _ = @review(now)  // This ends any old isolation.
+    _ = @review_member(now)  // This ends any old isolation.
   }
 
   verdict
@@ -214,7 +214,7 @@ pub fn Machine.set_neighbor(edit self, peer: Size, is_neighbor: Bool) {
 
 // Has the node review its standing, and saves whether it was isolated. Returns none if it's down
 // or isn't a member.
-pub fn Machine.review(edit self, now: Now) -> Standing? {
+pub fn Machine.review_member(edit self, now: Now) -> Standing? {
   claim (result is none) == (@node is none or @role != :member)
   claim if result is none { identical(self, old self) }
   claim if @role == :member and @node is some(running) {

@@ -17,7 +17,7 @@ fn Cluster.inject(edit self, node: NodeId, fault: Fault) {
     :set_delay(to, delay) => @network.set_delay(node, to, delay)
   }
 
-  @judge(node, @now(node))
+  @judge_member_or_joiner(node, @now(node))
 }
 
 fn Cluster.set_cut(edit self, node: NodeId, peer: NodeId?, is_cut: Bool) {

@@ -13,8 +13,8 @@ fn Cluster.retire(edit self, node: NodeId) {
   announce(edit @servers, node, is_member: false)
   @note(node, :retired)
   if not was_member { return }
-  @review_all()
-  for other in 0..@servers.size { @consider(other) }
+  @review_members()
+  for other in 0..@servers.size { @consider_joiner(other) }
 }
 
 fn Cluster.join(edit self, node: NodeId) {
@@ -26,8 +26,9 @@ fn Cluster.join(edit self, node: NodeId) {
   @restart(node)
 }
 
-// Admits a joiner if most members agree with it, and lists the first time that most disagree.
-fn Cluster.consider(edit self, node: NodeId) {
+// Admits a running joiner if most members agree with it, and lists the first time that most
+// disagree. It leaves other nodes alone.
+fn Cluster.consider_joiner(edit self, node: NodeId) {
   claim @time == old @time and sees_the_same(old @servers[node], @servers[node])
   claim if old @role(node) == :joining { has_reviewed(self, node) }
   claim if old @role(node) == :joining {
@@ -37,7 +38,7 @@ fn Cluster.consider(edit self, node: NodeId) {
 
   now = @now(node)
   edit server = @servers[node]
-  verdict = server.machine.consider(now) else return
+  verdict = server.machine.consider_joiner(now) else return
   match verdict {
     :admitted(_, _) => {
       server.noted_standing = :trusted
@@ -46,7 +47,7 @@ fn Cluster.consider(edit self, node: NodeId) {
       @probe_new_member(node)
 
       // Nobody has a reading of the new member, so it can't bring about another joiner's verdict.
-      @review_all()
+      @review_members()
     }
     :kept_out(_, _) => if not server.noted_kept_out {
       server.noted_kept_out = true

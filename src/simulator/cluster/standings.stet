@@ -9,9 +9,9 @@ spec fn has_reviewed(cluster: Cluster, node: NodeId) -> Bool {
     or is_reviewed(running, cluster.now(node))
 }
 
-// Has a node review its standing, and lists any change in the history.
-fn Cluster.review(edit self, node: NodeId, now: Now) {
-  standing = @servers[node].machine.review(now) else return
+// Has a running member review its standing, and lists any change. It leaves other nodes alone.
+fn Cluster.review_member(edit self, node: NodeId, now: Now) {
+  standing = @servers[node].machine.review_member(now) else return
   if @servers[node].noted_standing == standing { return }
   running = @servers[node].machine.node else panic("it has a standing")
   incident = Incident.became(standing, running.against(now), running.evidence.neighbors)
@@ -33,19 +33,23 @@ spec fn is_only_reviewed(before: Cluster, after: Cluster) -> Bool {
     }
 }
 
-fn Cluster.review_all(edit self) {
+fn Cluster.review_members(edit self) {
   claim is_only_reviewed(old self, self)
   claim every node in 0..@servers.size {
     if @now(node) returns _ { has_reviewed(self, node) }
   }
 
-  for node in 0..@servers.size { @review(node, @now(node)) }
+  for node in 0..@servers.size { @review_member(node, @now(node)) }
 }
 
 // Judges a node whose readings or clock may have changed.
-fn Cluster.judge(edit self, node: NodeId, now: Now) {
+fn Cluster.judge_member_or_joiner(edit self, node: NodeId, now: Now) {
   claim @time == old @time and sees_the_same(old @servers[node], @servers[node])
   claim if now == @now(node) { has_reviewed(self, node) }
 
-  if @role(node) == :joining { @consider(node) } else { @review(node, now) }
+  match @role(node) {
+    :member => @review_member(node, now)
+    :joining => @consider_joiner(node)
+    :outside => {}
+  }
 }

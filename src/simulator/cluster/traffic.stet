@@ -24,7 +24,7 @@ fn Cluster.stamp(edit self, node: NodeId, event: Event) -> Stamp? {
   }
 
   now = @now(node)
-  @review(node, now)
+  @review_member(node, now)
   received: Stamp? = if event is :receipt(_, sent, _) { sent } else { none }
   stamp = @servers[node].machine.stamp(now, received) catch refusal {
     @note(node, :refused(event, refusal))
@@ -49,7 +49,7 @@ fn Cluster.send(edit self, kind: Kind, from: NodeId, to: NodeId) {
 
 fn Cluster.probe_neighbors(edit self, node: NodeId) {
   now = @now(node)
-  @review(node, now)
+  @review_member(node, now)
   probe = @servers[node].machine.probe(now) else return
   for peer in 0..@servers.size {
     // The history leaves out probes, even lost ones.
@@ -105,7 +105,7 @@ fn Cluster.deliver(edit self, delivery: Delivery<Packet>) {
     }
     :answer(heard) => {
       @servers[node].machine.hear(now, delivery.from, heard)
-      @judge(node, now)
+      @judge_member_or_joiner(node, now)
     }
   }
 }
