@@ -60,9 +60,7 @@ fn Cluster.consider_joiner(edit self, node: NodeId) {
 // that a node holds, so they mustn't wait for the next round.
 fn Cluster.probe_new_member(edit self, member: NodeId) {
   for node in 0..@servers.size {
-    if node == member { continue }
-    probe = @servers[node].machine.probe(@now(node)) else continue
-    _ = @network.send(@time, node, member, :probe(probe))
+    if node != member { @send_probe(node, @now(node), first: member, last: member) }
   }
 }
 

@@ -47,16 +47,21 @@ fn Cluster.send(edit self, kind: Kind, from: NodeId, to: NodeId) {
   }
 }
 
-fn Cluster.probe_neighbors(edit self, node: NodeId) {
-  now = @now(node)
-  @review_member(node, now)
+// Has a node make one probe, and send it to each of its neighbors from `first` to `last`. A node
+// that's down or outside makes none. The history leaves out probes, even lost ones.
+fn Cluster.send_probe(edit self, node: NodeId, now: Now, first: NodeId, last: NodeId) {
   probe = @servers[node].machine.probe(now) else return
-  for peer in 0..@servers.size {
-    // The history leaves out probes, even lost ones.
+  for peer in first..=last {
     if @servers[node].machine.is_neighbor[peer] {
       _ = @network.send(@time, node, peer, :probe(probe))
     }
   }
+}
+
+fn Cluster.probe_neighbors(edit self, node: NodeId) {
+  now = @now(node)
+  @review_member(node, now)  // Its startup wait may have ended since it was last reviewed.
+  @send_probe(node, now, first: 0, last: @servers.size - 1)
 }
 
 fn Cluster.deliver(edit self, delivery: Delivery<Packet>) {
