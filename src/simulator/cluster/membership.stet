@@ -2,13 +2,19 @@
 // once, whatever is cut or down.
 part of cluster
 
+// A node's neighbors are the other members, so the last member is the one that has none.
+fn Cluster.is_last_member(self, node: NodeId) -> Bool {
+  claim result
+    == every other, server in @servers { (server.machine.role == :member) == (other == node) }
+
+  @role(node) == :member and not @servers[node].machine.is_neighbor.has(true)
+}
+
 fn Cluster.retire(edit self, node: NodeId) {
   if @role(node) == :outside { return @note(node, :ignored(:already_outside)) }
-  was_member = @role(node) == :member
-  if was_member and not @servers[node].machine.is_neighbor.has(true) {
-    return @note(node, :ignored(:last_member))
-  }
+  if @is_last_member(node) { return @note(node, :ignored(:last_member)) }
 
+  was_member = @role(node) == :member
   @servers[node].machine.retire()
   announce(edit @servers, node, is_member: false)
   @note(node, :retired)
