@@ -4,6 +4,7 @@
 // the wall clock jumps, the readings that the node already has contradict it at once, before it can
 // issue a single stamp from the wrong time.
 import ./stamp { Millis }
+import ./votes { Votes }
 
 // A node's two clocks, read together.
 pub data Now { wall: Millis, uptime: Millis }
@@ -98,16 +99,19 @@ pub fn Evidence.set_neighbor(edit self, peer: Size, is_neighbor: Bool, probes_so
   @stale_probes[peer] = probes_so_far
 }
 
-pub fn Evidence.against(self, now: Now, max_offset: Millis) -> Int {
-  claim result == count_against(@readings, now, max_offset)
+pub fn Evidence.votes(self, now: Now, max_offset: Millis) -> Votes {
+  claim result.agreeing == count_for(@readings, now, max_offset)
+  claim result.against == count_against(@readings, now, max_offset)
+  claim result.neighbors == @neighbors and result.agreeing + result.against <= @neighbors
 
-  @readings.count(held => held is some(reading) and reading.disagrees(now, max_offset))
+  proof only_neighbors_are_heard(@readings, @is_neighbor)
+  proof counts_add_up(@readings, now, max_offset)
+  against = @readings.count(held => held is some(reading) and reading.disagrees(now, max_offset))
+  Votes { agreeing: @heard - against, against, neighbors: @neighbors }
 }
 
-pub fn Evidence.unheard(self) -> Int { @neighbors - @heard }
-
 // No more have been heard than there are neighbors.
-pub proof fn only_neighbors_are_heard(readings: [Reading?], is_neighbor: [Bool]) {
+proof fn only_neighbors_are_heard(readings: [Reading?], is_neighbor: [Bool]) {
   require is_neighbor.size == readings.size
   require every peer, held in readings { held is none or is_neighbor[peer] }
 
@@ -119,7 +123,7 @@ pub proof fn only_neighbors_are_heard(readings: [Reading?], is_neighbor: [Bool])
 }
 
 // Each neighbor that has been heard either agrees or disagrees.
-pub proof fn counts_add_up(readings: [Reading?], now: Now, max_offset: Int) {
+proof fn counts_add_up(readings: [Reading?], now: Now, max_offset: Int) {
   claim readings.count(held => held is not none)
     == count_for(readings, now, max_offset) + count_against(readings, now, max_offset)
 

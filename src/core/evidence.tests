@@ -13,8 +13,8 @@ test disagrees_with {
 test "a neighbor counts once, however often it answers" {
   var evidence = Evidence([true, true, true])
   for _ in 0..5 { evidence.record(1, reading) }
-  expect evidence.against(Now { wall: 0, uptime: 100 }, 500) == 1
-  expect evidence.unheard() == 2
+  expect evidence.votes(Now { wall: 0, uptime: 100 }, 500)
+    == Votes { agreeing: 0, against: 1, neighbors: 3 }
 }
 
 test "a late answer doesn't replace a newer one" {
@@ -31,6 +31,6 @@ test "a late answer doesn't replace a newer one" {
 test "a node that isn't a neighbor is neither counted nor waited for" {
   var evidence = Evidence([true, false])
   evidence.record(1, reading)
-  expect evidence.against(Now { wall: 0, uptime: 100 }, 500) == 0
-  expect evidence.unheard() == 1
+  expect evidence.votes(Now { wall: 0, uptime: 100 }, 500)
+    == Votes { agreeing: 0, against: 0, neighbors: 1 }
 }

@@ -10,14 +10,12 @@
 // joining, its owner asks for its `verdict` at those times instead, and stamps nothing.
 part isolation
 
-import ./evidence {
-  Evidence, Now, Reading, count_against, count_for, counts_add_up, is_against,
-  only_neighbors_are_heard, true_offset,
-}
+import ./evidence { Evidence, Now, Reading, count_against, count_for, is_against, true_offset }
 import ./hybrid_clock { HybridClock }
 import ./refusal { Refusal }
 import ./settings { Settings }
 import ./stamp { Millis, Stamp }
+import ./votes { Votes }
 
 pub data Probe { boot: Int, number: Int, asked_at: Millis }
 pub data Answer { probe: Probe, wall: Millis }
@@ -144,8 +142,7 @@ pub fn Node.set_neighbor(edit self, peer: Size, is_neighbor: Bool) {
   @evidence.set_neighbor(peer, is_neighbor, @probes)
 }
 
-// How many neighbors disagree with this node's wall clock.
-pub fn Node.against(self, now: Now) -> Int { @evidence.against(now, @clock.settings.max_offset) }
+pub fn Node.votes(self, now: Now) -> Votes { @evidence.votes(now, @clock.settings.max_offset) }
 
 pub spec fn is_outvoted(node: Node, now: Now) -> Bool {
   readings = node.evidence.readings
@@ -177,31 +174,25 @@ pub spec fn may_stamp(node: Node, now: Now) -> Bool {
   not is_outvoted(node, now) and not is_doubted(node, now) and not is_waiting(node, now)
 }
 
+// A node with no neighbors has nobody to wait for.
+fn Node.is_in_startup_wait(self, now: Now) -> Bool {
+  now.uptime < @clock.settings.startup_wait and @evidence.neighbors > 0
+}
+
 pub fn Node.standing(self, now: Now) -> Standing {
   claim (result == :isolated) == is_outvoted(self, now)
   claim (result == :trusted) == may_stamp(self, now)
   claim if is_backed(self, now) { result == :trusted }
 
-  proof only_neighbors_are_heard(@evidence.readings, @evidence.is_neighbor)
-  proof counts_add_up(@evidence.readings, now, @clock.settings.max_offset)
-  against = @against(now)
-  half = @evidence.neighbors / 2
-  if against > half { return :isolated }
-
-  // This is the usual case, and it saves counting the readings again.
-  must_wait = @was_isolated or now.uptime < @clock.settings.startup_wait
-  if against == 0 and not must_wait { return :trusted }
-
-  unheard = @evidence.unheard()
-  agreeing = @evidence.neighbors - against - unheard
-  if against > agreeing { return :starting }
-
-  // Half of no neighbors is none, but retiring them all mustn't free a runaway.
-  if @was_isolated and agreeing == 0 { return :starting }
-
-  // Those who haven't answered yet could still make a majority against it.
-  is_undecided = against + unheard > half
-  if is_undecided and must_wait { :starting } else { :trusted }
+  votes = @votes(now)
+  must_wait = (@was_isolated or @is_in_startup_wait(now)) and not votes.at_least_half_agree()
+  if votes.most_disagree() {
+    :isolated
+  } else if votes.more_disagree_than_agree() or must_wait {
+    :starting
+  } else {
+    :trusted
+  }
 }
 
 // Whether it has taken note of being isolated, or of being free to forget that it was.
@@ -236,12 +227,9 @@ pub fn Node.verdict(self, now: Now) -> Verdict? {
   claim (result is some(:admitted(_, _))) == is_welcome(self, now)
   claim (result is some(:kept_out(_, _))) == is_outvoted(self, now)
 
-  proof counts_add_up(@evidence.readings, now, @clock.settings.max_offset)
-  members = @evidence.neighbors
-  against = @against(now)
-  agreeing = members - against - @evidence.unheard()
-  if agreeing > members / 2 { return :admitted(agreeing, members) }
-  if against > members / 2 { :kept_out(against, members) } else { none }
+  votes = @votes(now)
+  if votes.most_agree() { return :admitted(votes.agreeing, votes.neighbors) }
+  if votes.most_disagree() { :kept_out(votes.against, votes.neighbors) } else { none }
 }
 
 pub fn Node.ceiling_to_save(self, now: Now, received: Stamp?) -> Millis? {

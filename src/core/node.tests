@@ -70,5 +70,5 @@ test "an answer to a probe from before a restart is ignored" {
   stale = answer(earlier.probe(soon), soon)
   var node = Node.start(Settings {}, [true], 2, no_ceiling, was_isolated: false)
   node.hear(soon, 0, stale)
-  expect node.evidence.unheard() == 1
+  expect node.votes(soon) == Votes { agreeing: 0, against: 0, neighbors: 1 }
 }

@@ -14,9 +14,9 @@ fn Cluster.review_member(edit self, node: NodeId, now: Now) {
   standing = @servers[node].machine.review_member(now) else return
   if @servers[node].noted_standing == standing { return }
   running = @servers[node].machine.node else panic("it has a standing")
-  incident = Incident.became(standing, running.against(now), running.evidence.neighbors)
+  votes = running.votes(now)
   @servers[node].noted_standing = standing
-  @note(node, incident)
+  @note(node, :became(standing, votes.against, votes.neighbors))
 }
 
 // Whether a server is as up or down as it was, with the same clock and readings.
