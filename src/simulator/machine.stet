@@ -10,6 +10,7 @@ import ../core/node {
 import ../core/refusal { Refusal }
 import ../core/settings { Settings }
 import ../core/stamp { Millis, Stamp, max_counter }
+import ./disk { Disk }
 
 pub type Role = member | joining | outside
 
@@ -18,9 +19,7 @@ pub type Machine {
   pub readonly role: Role,
   pub readonly is_neighbor: List<Bool>,  // It has a place for each node, itself included.
   boots: Size = 0,
-  saved_ceiling: Millis = no_ceiling,
-  saved_isolation: Bool = false,  // The disk's copy of the node's `was_isolated`.
-  pub readonly is_disk_broken: Bool = false,
+  disk: Disk = Disk(),
   pub readonly node: Node? = none,  // It's none while the machine is down.
   // Every stamp so far, from every boot.
   pub readonly issued: ProofOnly<List<Stamp>> = proof_only([]),
@@ -31,9 +30,9 @@ pub type Machine {
   claim every method except [stamp] { @issued == old @issued }
 
   // The reason is that the disk covers every stamp, and a running node is past them all.
-  claim every stamp in @issued { stamp.time <= @saved_ceiling }
+  claim every stamp in @issued { stamp.time <= @disk.ceiling }
   claim if @node is some(running) {
-    running.clock.ceiling == @saved_ceiling
+    running.clock.ceiling == @disk.ceiling
       and running.clock.settings == @settings
       and every stamp in @issued { stamp <= running.clock.last }
   }
@@ -57,7 +56,7 @@ pub type Machine {
   }
 
   // Only a stamp or a shut-down moves the ceiling, and only a stamp or a restart moves the clock.
-  claim every method except [stamp, shut_down] { @saved_ceiling == old @saved_ceiling }
+  claim every method except [stamp, shut_down] { @disk.ceiling == old @disk.ceiling }
   claim every method except [stamp] { @highest_wall == old @highest_wall }
 
   claim every method except [stamp, boot] {
@@ -65,7 +64,7 @@ pub type Machine {
   }
 
   // So no run of messages and restarts can walk them away from the wall clock.
-  claim rank(@saved_ceiling, 0) <= furthest_rank(@highest_wall, @settings, @boots, @issued.size)
+  claim rank(@disk.ceiling, 0) <= furthest_rank(@highest_wall, @settings, @boots, @issued.size)
   claim if @node is some(running) {
     @boots > 0
       and rank(running.clock.last.time, running.clock.last.counter)
@@ -73,15 +72,15 @@ pub type Machine {
   }
 
   // A working disk is up to date with its node's isolation, and any other keeps what it had.
-  claim if @node is some(running) and not @is_disk_broken {
-    @saved_isolation == running.was_isolated
+  claim if @node is some(running) and not @disk.is_broken {
+    @disk.was_isolated == running.was_isolated
   }
 
   claim every method {
-    if @is_disk_broken or @node is none { @saved_isolation == old @saved_isolation }
+    if @disk.is_broken or @node is none { @disk.was_isolated == old @disk.was_isolated }
   }
 
-  claim every method except [break_disk, mend_disk] { @is_disk_broken == old @is_disk_broken }
+  claim every method except [break_disk, mend_disk] { @disk.is_broken == old @disk.is_broken }
 
   // Only a review or an admission begins or ends an isolation, or going down or restarting while
   // the disk is broken.
@@ -90,11 +89,11 @@ pub type Machine {
   }
 
   claim every method except [review_member, consider_joiner] {
-    if not @is_disk_broken { remembers_isolation(self) == remembers_isolation(old self) }
+    if not @disk.is_broken { remembers_isolation(self) == remembers_isolation(old self) }
   }
 
 spec fn remembers_isolation(machine: Machine) -> Bool {
-  if machine.node is some(running) { running.was_isolated } else { machine.saved_isolation }
+  if machine.node is some(running) { running.was_isolated } else { machine.disk.was_isolated }
 }
 
 // Numbers all possible stamps in order.
@@ -110,8 +109,8 @@ pub fn Machine.new(settings: Settings, role: Role, take is_neighbor: List<Bool>)
   claim result.settings == settings
     and result.role == role
     and result.is_neighbor == old is_neighbor
-  claim result.node is none and result.saved_ceiling == no_ceiling and result.boots == 0
-  claim result.issued.size == 0 and not result.saved_isolation and not result.is_disk_broken
+  claim result.node is none and result.disk.ceiling == no_ceiling and result.boots == 0
+  claim result.issued.size == 0 and not result.disk.was_isolated and not result.disk.is_broken
 
   Machine { settings, role, is_neighbor }
 }
@@ -127,49 +126,48 @@ pub fn Machine.crash(edit self) {
 pub fn Machine.shut_down(edit self, now: Now) -> Millis? {
   claim (result is none) == (old @node is none)
   claim if result is none { identical(self, old self) }
-  claim if result is some(fall) { fall == old @saved_ceiling - @saved_ceiling }
+  claim if result is some(fall) { fall == old @disk.ceiling - @disk.ceiling }
 
   // It's a crash in all but the ceiling, which never rises, and stays as it is on a broken disk.
-  claim identical(self, Machine { ..old self, node: none, saved_ceiling: @saved_ceiling })
-  claim @saved_ceiling <= old @saved_ceiling
-  claim if @is_disk_broken or now.wall >= old @saved_ceiling {
-    @saved_ceiling == old @saved_ceiling
-  }
+  claim identical(self, Machine { ..old self, node: none, disk: @disk })
+  claim @disk.was_isolated == old @disk.was_isolated and @disk.is_broken == old @disk.is_broken
+  claim @disk.ceiling <= old @disk.ceiling
+  claim if @disk.is_broken or now.wall >= old @disk.ceiling { @disk.ceiling == old @disk.ceiling }
 
   // Any other ceiling falls to the wall clock, unless the node's stamps may have passed that.
-  claim if old @node is some(was) and not @is_disk_broken and now.wall < old @saved_ceiling {
-    @saved_ceiling == max(now.wall, was.clock.last.time)
+  claim if old @node is some(was) and not @disk.is_broken and now.wall < old @disk.ceiling {
+    @disk.ceiling == max(now.wall, was.clock.last.time)
   }
 
   running = try @node
-  before = @saved_ceiling
-  if not @is_disk_broken { @saved_ceiling = running.ceiling_to_leave(now) }
+  before = @disk.ceiling
+  _ = @disk.save_ceiling(running.ceiling_to_leave(now))
   @node = none
-  before - @saved_ceiling
+  before - @disk.ceiling
 }
 
 // Starts a node from what's on disk, in place of any that was running.
 pub fn Machine.boot(edit self) {
   claim @boots == old @boots + 1
   claim @node is some(running) and has_heard_nobody(running)
-  claim @node is some(running) and running.clock.last.time == @saved_ceiling
-  claim remembers_isolation(self) == old @saved_isolation
+  claim @node is some(running) and running.clock.last.time == @disk.ceiling
+  claim remembers_isolation(self) == old @disk.was_isolated
 
   @boots += 1
-  @node = Node.start(@settings, @is_neighbor, @boots, @saved_ceiling, @saved_isolation)
+  @node = Node.start(@settings, @is_neighbor, @boots, @disk.ceiling, @disk.was_isolated)
 }
 
 pub fn Machine.break_disk(edit self) {
-  claim @is_disk_broken
+  claim @disk.is_broken
 
-  @is_disk_broken = true
+  @disk.set_broken(true)
 }
 
 pub fn Machine.mend_disk(edit self) {
-  claim not @is_disk_broken
+  claim not @disk.is_broken
 
-  @is_disk_broken = false
-  if @node is some(running) { @saved_isolation = running.was_isolated }
+  @disk.set_broken(false)
+  if @node is some(running) { @disk.save_isolation(running.was_isolated) }
 }
 
 pub fn Machine.retire(edit self) {
@@ -230,7 +228,7 @@ pub fn Machine.review_member(edit self, now: Now) -> Standing? {
   if @role != :member { return none }
   edit running = @node else return none
   standing = running.review(now)
-  if not @is_disk_broken { @saved_isolation = running.was_isolated }
+  @disk.save_isolation(running.was_isolated)
   standing
 }
 
@@ -281,7 +279,7 @@ pub fn Machine.stamp(edit self, now: Now, received: Stamp?) -> Stamp {
   claim if fails { identical(self, old self) }
 
   // Nothing else is refused while its disk works.
-  claim if old @node is some(was) and may_stamp(was, now) and not @is_disk_broken {
+  claim if old @node is some(was) and may_stamp(was, now) and not @disk.is_broken {
     if @role == :member and not is_too_far_ahead(received, now, @settings) { succeeds }
   }
 
@@ -303,16 +301,15 @@ pub fn Machine.stamp(edit self, now: Now, received: Stamp?) -> Stamp {
 
   claim if succeeds { @highest_wall == max(old @highest_wall, now.wall) }
   claim if succeeds { @node is some(after) and after.clock.last == result }
-  claim @saved_ceiling >= old @saved_ceiling
-  claim if @is_disk_broken { @saved_ceiling == old @saved_ceiling }
-  claim if succeeds and @saved_ceiling != old @saved_ceiling {
-    @saved_ceiling == max(result.time, now.wall + min(@settings.ceiling_lead, @settings.max_offset))
+  claim @disk.ceiling >= old @disk.ceiling
+  claim if @disk.is_broken { @disk.ceiling == old @disk.ceiling }
+  claim if succeeds and @disk.ceiling != old @disk.ceiling {
+    @disk.ceiling == max(result.time, now.wall + min(@settings.ceiling_lead, @settings.max_offset))
   }
 
   if @role != :member { fail Refusal.not_a_member }
   edit running = @node else fail Refusal.down
-  if running.ceiling_to_save(now, received) is some(ceiling) and not @is_disk_broken {
-    @saved_ceiling = ceiling
+  if running.ceiling_to_save(now, received) is some(ceiling) and @disk.save_ceiling(ceiling) {
     running.confirm_saved(ceiling)
   }
 
