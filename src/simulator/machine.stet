@@ -25,72 +25,78 @@ pub type Machine {
   pub readonly issued: ProofOnly<List<Stamp>> = proof_only([]),
   highest_wall: ProofOnly<Millis> = proof_only(no_ceiling),  // The most it has read while stamping.
 }
+  // First, the rules that a user relies on. Those about a single event are on `stamp`, below.
   // A machine's stamps strictly increase, and a crash doesn't excuse it from the earlier ones.
   claim every i in 1..@issued.size { @issued[i - 1] < @issued[i] }
-  claim every method except [stamp] { @issued == old @issued }
 
-  // The reason is that the disk covers every stamp, and a running node is past them all.
-  claim every stamp in @issued { stamp.time <= @disk.ceiling }
+  // No run of messages and restarts can walk its ceiling or its stamps away from the wall clock.
+  claim is_near_wall(self, @disk.ceiling, 0)
   claim if @node is some(running) {
-    running.clock.ceiling == @disk.ceiling
-      and running.clock.settings == @settings
-      and every stamp in @issued { stamp <= running.clock.last }
+    is_near_wall(self, running.clock.last.time, running.clock.last.counter)
   }
 
-  // A node has its machine's neighbors, and a boot number that no earlier node here had.
-  claim if @node is some(running) {
-    running.evidence.is_neighbor == @is_neighbor and running.boot == @boots
-  }
-
-  // No crash, restart or disk fault changes who is a member.
-  claim every method except [retire, join, consider_joiner] { @role == old @role }
-  claim every method except [set_neighbor] { @is_neighbor == old @is_neighbor }
-
-  claim every method { @settings == old @settings }
-  claim every method except [boot] { @boots == old @boots }
-  claim every method except [crash, shut_down, boot] { (@node is none) == (old @node is none) }
-
-  // Only an answer, a restart or a change of neighbors changes the readings.
-  claim every method except [hear, boot, set_neighbor] {
-    if @node is some(after) { old @node is some(was) and after.evidence == was.evidence }
-  }
-
-  // Only a stamp or a shut-down moves the ceiling, and only a stamp or a restart moves the clock.
+  // Only a stamp or a shut-down moves the ceiling.
   claim every method except [stamp, shut_down] { @disk.ceiling == old @disk.ceiling }
-  claim every method except [stamp] { @highest_wall == old @highest_wall }
 
-  claim every method except [stamp, boot] {
-    if @node is some(after) { old @node is some(was) and after.clock == was.clock }
-  }
-
-  // So no run of messages and restarts can walk them away from the wall clock.
-  claim rank(@disk.ceiling, 0) <= furthest_rank(@highest_wall, @settings, @boots, @issued.size)
-  claim if @node is some(running) {
-    @boots > 0
-      and rank(running.clock.last.time, running.clock.last.counter)
-        <= furthest_rank(@highest_wall, @settings, @boots, @issued.size)
+  // Only a review or an admission begins or ends an isolation, unless the machine goes down or
+  // restarts while its disk is broken.
+  claim every method except [review_member, consider_joiner] {
+    if not @disk.is_broken or is_same_boot(old self, self) {
+      remembers_isolation(self) == remembers_isolation(old self)
+    }
   }
 
   // A working disk is up to date with its node's isolation, and any other keeps what it had.
   claim if @node is some(running) and not @disk.is_broken {
     @disk.was_isolated == running.was_isolated
   }
-
   claim every method {
     if @disk.is_broken or @node is none { @disk.was_isolated == old @disk.was_isolated }
   }
 
+  // No crash, restart or disk fault changes whether it's a member, or who its neighbors are.
+  claim every method except [retire, join, consider_joiner] { @role == old @role }
+  claim every method except [set_neighbor] { @is_neighbor == old @is_neighbor }
+
+  // Only an answer, a restart or a change of neighbors changes the readings.
+  claim every method except [hear, boot, set_neighbor] {
+    if @node is some(after) { old @node is some(was) and after.evidence == was.evidence }
+  }
+
+  // The remaining claims are what those rules rest on.
+
+  // Stamps increase because the disk covers every one, and a running node is past them all.
+  claim every stamp in @issued { stamp.time <= @disk.ceiling }
+  claim if @node is some(running) {
+    every stamp in @issued { stamp <= running.clock.last }
+  }
+
+  // A node has its machine's ceiling, settings and neighbors, and a boot number of its own.
+  claim if @node is some(running) {
+    running.clock.ceiling == @disk.ceiling
+      and running.clock.settings == @settings
+      and running.evidence.is_neighbor == @is_neighbor
+      and running.boot == @boots
+      and @boots > 0
+  }
+
+  // Only a stamp changes the record of stamping, and only that or a restart moves the node's clock.
+  claim every method except [stamp] {
+    @issued == old @issued and @highest_wall == old @highest_wall
+  }
+  claim every method except [stamp, boot] {
+    if @node is some(after) { old @node is some(was) and after.clock == was.clock }
+  }
+
+  // Nothing else stops or starts a node, or breaks or mends a disk. The settings never change.
+  claim every method except [crash, shut_down, boot] { is_same_boot(old self, self) }
   claim every method except [break_disk, mend_disk] { @disk.is_broken == old @disk.is_broken }
+  claim every method { @settings == old @settings }
 
-  // Only a review or an admission begins or ends an isolation, or going down or restarting while
-  // the disk is broken.
-  claim every method except [review_member, consider_joiner, crash, shut_down, boot] {
-    remembers_isolation(self) == remembers_isolation(old self)
-  }
-
-  claim every method except [review_member, consider_joiner] {
-    if not @disk.is_broken { remembers_isolation(self) == remembers_isolation(old self) }
-  }
+// Whether the machine has neither gone down nor started in between.
+spec fn is_same_boot(before: Machine, after: Machine) -> Bool {
+  after.boots == before.boots and (after.node is none) == (before.node is none)
+}
 
 spec fn remembers_isolation(machine: Machine) -> Bool {
   if machine.node is some(running) { running.was_isolated } else { machine.disk.was_isolated }
@@ -99,9 +105,11 @@ spec fn remembers_isolation(machine: Machine) -> Bool {
 // Numbers all possible stamps in order.
 spec fn rank(time: Int, counter: Int) -> Int { time * (max_counter + 1) + counter }
 
-// Past what a neighbor would accept, each boot can add a millisecond, and each stamp a count.
-spec fn furthest_rank(highest_wall: Int, settings: Settings, boots: Int, stamps: Int) -> Int {
-  rank(highest_wall + settings.max_offset + boots, stamps)
+// Whether a stamp is at most `max_offset` past the highest wall clock reading. Beyond that, each
+// boot can add a millisecond, and each stamp a count.
+spec fn is_near_wall(machine: Machine, time: Int, counter: Int) -> Bool {
+  furthest = machine.highest_wall + machine.settings.max_offset + machine.boots
+  rank(time, counter) <= rank(furthest, machine.issued.size)
 }
 
 // Returns a machine that's down, with an empty disk.
@@ -116,7 +124,7 @@ pub fn Machine.new(settings: Settings, role: Role, take is_neighbor: List<Bool>)
 }
 
 pub fn Machine.crash(edit self) {
-  claim @node is none
+  claim identical(self, Machine { ..old self, node: none })
 
   @node = none
 }
