@@ -1,4 +1,4 @@
-# Every other kind of fault and refusal.
+# A clock that jumps, a broken disk, a slow link, a cut and a crash.
 nodes a b c d e
 set max-offset 250ms
 

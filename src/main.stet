@@ -5,7 +5,7 @@ import cli
 import io
 import system
 import ./simulator/cluster
-import ./simulator/parse { BadLine, NoNodes, parse }
+import ./simulator/parse { BadLine, NoMembers, parse }
 import ./simulator/report
 
 // Simulates traffic and clock faults on nodes with hybrid logical clocks, and prints the history in
@@ -26,7 +26,7 @@ fn main() -> u8 {
   scenario = parse(input) catch e {
     return match e {
       BadLine(bad) => report_error(1, "line {bad.line_number}: {bad.message}")
-      NoNodes(_) => report_error(1, "the scenario names no nodes: begin it with 'nodes a b c'")
+      NoMembers(_) => report_error(1, "the scenario names no nodes: begin it with 'nodes a b c'")
     }
   }
 

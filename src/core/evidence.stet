@@ -1,8 +1,8 @@
 // What a node knows about its neighbors' clocks.
 //
 // Each reading is tied to the node's uptime, which doesn't jump when the wall clock does. So when
-// the wall clock jumps, the readings that the node already has contradict it at once, before it can
-// issue a single stamp from the wrong time.
+// the wall clock jumps away from a neighbor's, any reading of that neighbor contradicts it at once,
+// with no wait for the next probe.
 import ./stamp { Millis }
 import ./votes { Votes }
 
@@ -57,12 +57,14 @@ pub type Evidence {
   pub readonly is_neighbor: List<Bool>,
   pub readonly neighbors: Size,
   pub readonly readings: List<Reading?>,
-  pub readonly stale_probes: List<Int>,  // How many were made before it last became a neighbor.
-  heard: Size = 0,
+  // For each peer, the number of the last probe that was made before that peer was last admitted or
+  // retired, or 0. Its answers to that probe and to earlier ones don't count.
+  pub readonly last_stale_probe: List<Int>,
+  heard: Size = 0,  // How many readings there are.
 }
   claim @is_neighbor.size == @readings.size and @neighbors == @is_neighbor.count(flag => flag)
   claim @heard == @readings.count(held => held is not none)
-  claim @stale_probes.size == @readings.size
+  claim @last_stale_probe.size == @readings.size
   claim every method { @readings.size == old @readings.size }
 
   // Only a neighbor's clock counts.
@@ -75,14 +77,15 @@ pub fn Evidence.new(is_neighbor: [Bool]) -> Evidence {
     is_neighbor,
     neighbors: is_neighbor.count(flag => flag),
     readings: List.filled(is_neighbor.size, none),
-    stale_probes: List.filled(is_neighbor.size, 0),
+    last_stale_probe: List.filled(is_neighbor.size, 0),
   }
 }
 
-// Keeps the answer to the latest probe, even if answers arrive out of order. Probes are compared by
-// number, since a clock that has stopped sends them all at the same uptime.
+// Keeps a neighbor's answer to the latest probe, even if answers arrive out of order, and ignores
+// stale ones. Probes are compared by number, since a clock that has stopped sends them all at the
+// same uptime.
 pub fn Evidence.record(edit self, peer: Size, reading: Reading) {
-  if not @is_neighbor[peer] or reading.probe_number <= @stale_probes[peer] { return }
+  if not @is_neighbor[peer] or reading.probe_number <= @last_stale_probe[peer] { return }
   if @readings[peer] is some(held) and held.probe_number > reading.probe_number { return }
   if @readings[peer] is none { @heard += 1 }
   @readings[peer] = reading
@@ -96,7 +99,7 @@ pub fn Evidence.set_neighbor(edit self, peer: Size, is_neighbor: Bool, probes_so
   @is_neighbor[peer] = is_neighbor
   if @readings[peer] is not none { @heard -= 1 }
   @readings[peer] = none
-  @stale_probes[peer] = probes_so_far
+  @last_stale_probe[peer] = probes_so_far
 }
 
 pub fn Evidence.votes(self, now: Now, max_offset: Millis) -> Votes {

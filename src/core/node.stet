@@ -6,8 +6,8 @@
 // gives.
 //
 // The owner also calls `review` after each answer, each jump of the wall clock and each change of
-// neighbors, since those can isolate the node, and keeps `was_isolated` on disk. While the node is
-// joining, its owner asks for its `verdict` at those times instead, and stamps nothing.
+// neighbors, since those can isolate or free the node, and keeps `was_isolated` on disk. While the
+// node is joining, its owner asks for its `verdict` at those times instead, and stamps nothing.
 part isolation
 
 import ./evidence { Evidence, Now, Reading, count_against, count_for, is_against, true_offset }
@@ -20,6 +20,8 @@ import ./votes { Votes }
 pub data Probe { boot: Int, number: Int, asked_at: Millis }
 pub data Answer { probe: Probe, wall: Millis }
 
+// Only a trusted member stamps. One that's starting is waiting for more of its neighbors to agree,
+// which can happen long after it started.
 pub type Standing = trusted | starting | isolated
 
 // What the members' clocks say of a node that's joining them.
@@ -30,7 +32,8 @@ pub type Node {
   pub readonly probes: Int = 0,  // How many it has made since it started.
   pub readonly clock: HybridClock,
   pub readonly evidence: Evidence,
-  pub readonly was_isolated: Bool,  // It has been isolated, in any boot, and not trusted since.
+  // It has been isolated, in this boot or by what its disk said, and hasn't been trusted since.
+  pub readonly was_isolated: Bool,
 }
   // It keeps one place for each node, which only an answer or a change of neighbors touches.
   claim every method {
@@ -42,9 +45,11 @@ pub type Node {
 
   // A probe that has become stale for a peer stays so, and a new probe is stale for nobody.
   claim every method {
-    every peer, stale in @evidence.stale_probes { stale >= (old @evidence).stale_probes[peer] }
+    every peer, stale in @evidence.last_stale_probe {
+      stale >= (old @evidence).last_stale_probe[peer]
+    }
   }
-  claim every stale in @evidence.stale_probes { stale <= @probes }
+  claim every stale in @evidence.last_stale_probe { stale <= @probes }
 
 pub spec fn has_heard_nobody(node: Node) -> Bool {
   every held in node.evidence.readings { held is none }
@@ -85,7 +90,7 @@ pub fn answer(probe: Probe, now: Now) -> Answer {
 pub spec fn is_news(node: Node, neighbor: Int, answer: Answer) -> Bool {
   answer.probe.boot == node.boot
     and node.evidence.is_neighbor.get(neighbor) == true
-    and node.evidence.stale_probes.get(neighbor) is some(stale)
+    and node.evidence.last_stale_probe.get(neighbor) is some(stale)
     and answer.probe.number > stale
     and (node.evidence.readings.get(neighbor) is not some(some(held))
       or held.probe_number <= answer.probe.number)
@@ -129,13 +134,13 @@ pub fn Node.hear(edit self, now: Now, neighbor: Size, answer: Answer) {
 // the peer's answer to any probe so far.
 pub spec fn has_forgotten(before: Node, after: Node, peer: Int) -> Bool {
   after.evidence.readings.size == before.evidence.readings.size
-    and after.evidence.stale_probes.get(peer) == before.probes
+    and after.evidence.last_stale_probe.get(peer) == before.probes
     and every place, held in after.evidence.readings {
       if place == peer { held is none } else { held == before.evidence.readings[place] }
     }
 }
 
-// Takes note that another node has become a member, or has stopped being one.
+// Takes note that another node has been admitted or retired.
 pub fn Node.set_neighbor(edit self, peer: Size, is_neighbor: Bool) {
   claim has_forgotten(old self, self, peer)
 

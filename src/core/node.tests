@@ -32,7 +32,7 @@ test standing_after {
   [900, 900, none]   => :isolated
 }
 
-test "silent neighbors hold a node back only during its startup wait" {
+test "silent neighbors hold back a node that was never isolated only during its startup wait" {
   var node = hearing([0, 900, none])
   expect node.stamp(soon, none) fails :starting
   expect node.standing(Now { wall: 11_989, uptime: 1999 }) == :starting

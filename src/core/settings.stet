@@ -9,6 +9,7 @@ pub data Settings {
   // How far past the wall clock a new ceiling is put, unless `max_offset` is less. A longer lead
   // means fewer disk writes, but stamps that are further ahead just after a restart.
   ceiling_lead: Span = 100,
-  // How long a node that has just started waits for its neighbors' answers before it stamps anyway.
+  // How long a node that has just started waits, by its own clock, for half of its neighbors to
+  // agree with it. After that, silent ones don't hold it back, unless it was isolated.
   startup_wait: Span = 2000,
 }

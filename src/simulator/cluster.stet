@@ -18,8 +18,10 @@ import ./scenario { Action, Fault, Interval, Scenario }
 data Server {
   machine: Machine,
   clock: HardwareClock,
-  noted_standing: Standing? = :trusted,  // What the history last said. It's none after a restart.
-  noted_kept_out: Bool = false,  // Whether the history has said so since it last began to join.
+  // What the history last said or implied. A first member or an admitted one is trusted with no
+  // line to say so. It's none after a start, so that the next standing is listed whatever it is.
+  noted_standing: Standing? = :trusted,
+  noted_kept_out: Bool = false,  // Whether it's been listed as kept out since its last `join`.
 }
 
 type Cluster {
@@ -28,7 +30,7 @@ type Cluster {
   probe_every: Interval,
   next_probes: Millis,
   time: Millis = 0,
-  messages: Int = 0,
+  messages_attempted: Int = 0,
   messages_in_flight: Int = 0,
   history: History = History {},
   settings: ProofOnly<Settings>,

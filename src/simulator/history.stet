@@ -31,6 +31,6 @@ pub type Incident =
 pub data Note { time: Millis, node: NodeId, incident: Incident }
 
 pub data History {
-  entries: List<Entry> = [],  // By stamp, and then by node.
+  entries: List<Entry> = [],  // Once a run has ended, by stamp and then by node.
   notes: List<Note> = [],     // In the order in which they happened.
 }

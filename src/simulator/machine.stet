@@ -17,7 +17,7 @@ pub type Role = member | joining | outside
 pub type Machine {
   pub readonly settings: Settings,
   pub readonly role: Role,
-  pub readonly is_neighbor: List<Bool>,  // It has a place for each node, itself included.
+  pub readonly is_neighbor: List<Bool>,  // One for each node. Its own place is false.
   boots: Size = 0,
   disk: Disk = Disk(),
   pub readonly node: Node? = none,  // It's none while the machine is down.
@@ -210,7 +210,8 @@ pub fn Machine.consider_joiner(edit self, now: Now) -> Verdict? {
   verdict
 }
 
-// This holds even if the machine is down, or its disk is broken.
+// Takes note that another node has been admitted or retired, even if this machine is down or its
+// disk is broken.
 pub fn Machine.set_neighbor(edit self, peer: Size, is_neighbor: Bool) {
   claim if old @node is some(was) { @node is some(after) and has_forgotten(was, after, peer) }
 

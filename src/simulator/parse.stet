@@ -7,7 +7,7 @@ import ./network { NodeId }
 import ./scenario { Action, Interval, Scenario, Step }
 
 pub data BadLine { line_number: Int, message: Text }
-pub data NoNodes {}  // Spares aren't enough.
+pub data NoMembers {}  // It names no nodes, or only spares.
 
 data Problem { message: Text }
 
@@ -136,7 +136,7 @@ fn Parser.add_line(edit self, line: [u8]) {
   }
 }
 
-// Fails with BadLine or NoNodes.
+// Fails with BadLine or NoMembers.
 pub fn parse(input: [u8]) -> Scenario {
   var parser = Parser {}, line_number = 0
   without_byte_order_mark = input.strip_prefix("\u{feff}") else input
@@ -146,7 +146,7 @@ pub fn parse(input: [u8]) -> Scenario {
     parser.add_line(line) catch problem { fail BadLine { line_number, message: problem.message } }
   }
 
-  if parser.ids.size == parser.scenario.spares.size { fail NoNodes {} }
+  if parser.ids.size == parser.scenario.spares.size { fail NoMembers {} }
   parser.scenario.steps.sort_by_int(step => step.time)
   take parser.scenario
 }

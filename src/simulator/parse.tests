@@ -96,8 +96,8 @@ test "wherever a duration goes, it's accepted up to the limit that its refusal g
   expect complaint(line.replace("_", too_long)).contains("up to about 36,000 years")
 }
 
-expect parse("# nothing\n") fails NoNodes {}
-expect parse("nodes\nspares a b\n") fails NoNodes {}
+expect parse("# nothing\n") fails NoMembers {}
+expect parse("nodes\nspares a b\n") fails NoMembers {}
 
 expect parse("spares x\nnodes a\nspares y z")
   == Scenario { names: ["x", "a", "y", "z"], spares: Set.of([0, 2, 3]) }

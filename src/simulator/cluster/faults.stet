@@ -31,6 +31,7 @@ spec fn has_just_started(cluster: Cluster, node: NodeId) -> Bool {
     and has_heard_nobody(running)
 }
 
+// Starts a node from its disk, for a `restart` or a `join`, whether it was up or down.
 fn Cluster.restart(edit self, node: NodeId) {
   claim has_just_started(self, node)
 

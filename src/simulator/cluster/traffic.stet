@@ -36,8 +36,8 @@ fn Cluster.stamp(edit self, node: NodeId, event: Event) -> Stamp? {
 }
 
 fn Cluster.send(edit self, kind: Kind, from: NodeId, to: NodeId) {
-  @messages += 1
-  message = Message { number: @messages, kind, from, to }
+  @messages_attempted += 1
+  message = Message { number: @messages_attempted, kind, from, to }
   stamp = @stamp(from, :sending(message)) else return
   packet = Packet.message(message, stamp, @now(from).wall)
   if @network.send(@time, from, to, packet) {
@@ -67,7 +67,7 @@ fn Cluster.probe_neighbors(edit self, node: NodeId) {
 fn Cluster.deliver(edit self, delivery: Delivery<Packet>) {
   proved require is_genuine(delivery.packet, @history.entries)
 
-  // A crashed or outside node answers no probe, and an answer is kept in its giver's place.
+  // A node that's down or outside answers no probe, and an answer is kept in its giver's place.
   spec receiver = old @servers[delivery.to].machine.node
   spec is_outside = old @servers[delivery.to].machine.role == :outside
   claim if delivery.packet is :probe(_) and (receiver is none or is_outside) {
