@@ -163,22 +163,42 @@ test "a node that rejoins goes on from its ceiling" with scenarios {
     """)
 }
 
+// c retires and rejoins while its answer to a, from a clock that was wrong, is still on its way.
+const c_rejoins = """
+  nodes a b c
+  set probe-every 10s
+  0s delay c a 3s
+  9s clock b +1h
+  9s clock c +1h
+  10100ms delay c a 5ms
+  10100ms retire c
+  10200ms clock b 0s
+  10200ms clock c 0s
+  11s join c
+  14s local a
+  21s local a
+  """
+
+const incidents_until_c_rejoins = """
+   0.000  c     delay to a set to 3.000s
+   9.000  b     clock set to true time +3600.000s
+   9.000  b     ISOLATED: 2 of 2 neighbors disagree
+   9.000  c     clock set to true time +3600.000s
+   9.000  c     ISOLATED: 2 of 2 neighbors disagree
+  10.010  b     trusted: 1 of 2 neighbors disagree
+  10.010  c     trusted: 1 of 2 neighbors disagree
+  10.100  c     delay to a set to 0.005s
+  10.100  c     retired
+  10.100  a     ISOLATED: 1 of 1 neighbors disagree
+  10.100  b     ISOLATED: 1 of 1 neighbors disagree
+  10.200  b     clock set to true time +0.000s
+  10.200  b     trusted: 0 of 1 neighbors disagree
+  10.200  c     clock set to true time +0.000s
+  11.000  c     joining
+  """
+
 test "a member hears one that rejoins at once, and not in the next round" with scenarios {
-  input = """
-    nodes a b c
-    set probe-every 10s
-    0s delay c a 3s
-    9s clock b +1h
-    9s clock c +1h
-    10100ms delay c a 5ms
-    10100ms retire c
-    10200ms clock b 0s
-    10200ms clock c 0s
-    11s join c
-    14s local a
-    21s local a
-    """
-  expect_history(input, """
+  expect_history(c_rejoins, """
     History, in stamp order
     STAMP     NODE    WALL    TRUE  EVENT
     14.000#0  a     14.000  14.000  local event
@@ -186,21 +206,7 @@ test "a member hears one that rejoins at once, and not in the next round" with s
 
     Refusals and faults, in the order they happened
       TRUE  NODE  INCIDENT
-     0.000  c     delay to a set to 3.000s
-     9.000  b     clock set to true time +3600.000s
-     9.000  b     ISOLATED: 2 of 2 neighbors disagree
-     9.000  c     clock set to true time +3600.000s
-     9.000  c     ISOLATED: 2 of 2 neighbors disagree
-    10.010  b     trusted: 1 of 2 neighbors disagree
-    10.010  c     trusted: 1 of 2 neighbors disagree
-    10.100  c     delay to a set to 0.005s
-    10.100  c     retired
-    10.100  a     ISOLATED: 1 of 1 neighbors disagree
-    10.100  b     ISOLATED: 1 of 1 neighbors disagree
-    10.200  b     clock set to true time +0.000s
-    10.200  b     trusted: 0 of 1 neighbors disagree
-    10.200  c     clock set to true time +0.000s
-    11.000  c     joining
+    {incidents_until_c_rejoins}
     11.010  c     admitted: 2 of 2 members agree
     11.010  a     starting: waiting for its neighbors' clocks
     11.020  a     trusted: 1 of 2 neighbors disagree
@@ -210,51 +216,25 @@ test "a member hears one that rejoins at once, and not in the next round" with s
 }
 
 test "if a rejoined member's probe is lost, its old answer doesn't stand in" with scenarios {
-  input = """
-    nodes a b c
-    set probe-every 10s
-    0s delay c a 3s
-    9s clock b +1h
-    9s clock c +1h
-    10100ms delay c a 5ms
-    10100ms retire c
-    10200ms clock b 0s
-    10200ms clock c 0s
-    11s join c
-    11008ms cut a c
-    11500ms heal a c
-    14s local a
-    21s local a
+  loses_the_probe = "11008ms cut a c\n11500ms heal a c"
+  expect_history(
+    "{c_rejoins}\n{loses_the_probe}",
     """
-  expect_history(input, """
-    History, in stamp order
-    STAMP     NODE    WALL    TRUE  EVENT
-    21.000#0  a     21.000  21.000  local event
+      History, in stamp order
+      STAMP     NODE    WALL    TRUE  EVENT
+      21.000#0  a     21.000  21.000  local event
 
-    Refusals and faults, in the order they happened
-      TRUE  NODE  INCIDENT
-     0.000  c     delay to a set to 3.000s
-     9.000  b     clock set to true time +3600.000s
-     9.000  b     ISOLATED: 2 of 2 neighbors disagree
-     9.000  c     clock set to true time +3600.000s
-     9.000  c     ISOLATED: 2 of 2 neighbors disagree
-    10.010  b     trusted: 1 of 2 neighbors disagree
-    10.010  c     trusted: 1 of 2 neighbors disagree
-    10.100  c     delay to a set to 0.005s
-    10.100  c     retired
-    10.100  a     ISOLATED: 1 of 1 neighbors disagree
-    10.100  b     ISOLATED: 1 of 1 neighbors disagree
-    10.200  b     clock set to true time +0.000s
-    10.200  b     trusted: 0 of 1 neighbors disagree
-    10.200  c     clock set to true time +0.000s
-    11.000  c     joining
-    11.008  a     link with c cut
-    11.010  c     admitted: 2 of 2 members agree
-    11.010  a     starting: waiting for its neighbors' clocks
-    11.500  a     link with c healed
-    14.000  a     REFUSED local event: the node is starting
-    20.010  a     trusted: 0 of 2 neighbors disagree
+      Refusals and faults, in the order they happened
+        TRUE  NODE  INCIDENT
+      {incidents_until_c_rejoins}
+      11.008  a     link with c cut
+      11.010  c     admitted: 2 of 2 members agree
+      11.010  a     starting: waiting for its neighbors' clocks
+      11.500  a     link with c healed
+      14.000  a     REFUSED local event: the node is starting
+      20.010  a     trusted: 0 of 2 neighbors disagree
 
-    1 stamped, 1 refused, 0 lost. Wall clocks alone would show 0 messages received before being sent.
-    """)
+      1 stamped, 1 refused, 0 lost. Wall clocks alone would show 0 messages received before being sent.
+      """,
+  )
 }
