@@ -14,16 +14,6 @@ It takes traffic and clock faults, and prints the history in stamp order, with e
 - A node is a **member**, **joining** or **outside**. Only members stamp, and a node's **neighbors**
   are the other members.
 
-**A limit:** a node whose disk doesn't say that it was isolated, and that hears nobody after a
-restart, still stamps once its startup wait is over, however wrong its clock is. Its clock may have
-gone bad while it was down, or its disk may have been broken when it was isolated. A racing clock
-cuts its own wait short.
-
-**Another limit:** a jump shows only against the answers that a node holds. It may hold none yet, as
-when its neighbors have just been admitted and their answers are lost or still on their way. And an
-old answer from a neighbor that once had the same error agrees with it. Either way, the node can go
-on stamping from the wrong time until it hears more.
-
 ## Running it
 Build it with `stet build`, which writes tmp/main. It reads the file that you name, or standard input.
 
@@ -91,9 +81,8 @@ a crash: `restart` or `join` starts the node from its disk, and its next stamp i
 the ceiling. `crash`, and `restart` of a running node, give nothing back.
 
 ## Replacing a server
-**A dead member keeps its vote until it's retired.** Its last answer stands, and it counts as a
-neighbor. So with one of three dead, a drifting survivor is never isolated. Retire the dead one, and
-have a spare join:
+To replace a server that has died, retire it, so that it no longer counts as a neighbor, and have a
+spare join:
 
     $ cat examples/replacement.txt
     nodes a b c
@@ -126,26 +115,20 @@ A joiner is admitted once more than half of the members agree with its clock, an
 Dead members count there too, so retire them first. If most disagree, it's listed as `KEPT OUT`, and
 goes on joining. Once it's admitted, the other members and joiners probe it at once, so its clock
 counts for them a round trip later. A change of members holds everywhere at once, whatever is cut or
-down: how real servers would agree on one isn't simulated.
-
-**Mend a last member's clock before others join it.** A member's clock counts toward admitting a
-joiner even while it's isolated. So a runaway that's left alone keeps a good joiner out, and admits
-one that shares its error, which then frees it.
+down.
 
 ## Scenarios
 `nodes a b c` names members, and at least one is needed. `spares d e` names nodes that begin
 outside. Name a node before any step that uses it. A step is a time, such as `0s`, `250ms` or
 `1h30m`, and then one of the following. Steps may come in any order. A run ends when its last step
-is done and its last message has arrived. No time or other duration may be longer than about 36,000
-years.
+is done and its last message has arrived.
 
 A line ends with LF, CR LF or a lone CR, and its words are separated by spaces, tabs or form feeds.
 `#` begins a comment at the start of a line, or after one of those. Directly after a word, as in
 `db#1`, it's a mistake. A comment may hold anything. Outside one, these spaces are mistakes too:
 U+00A0, U+1680, U+2000 to U+200A, U+2028, U+2029, U+202F, U+205F and U+3000.
 
-A name is any word with no control character (U+0000 to U+001F, or U+007F to U+009F). Look-alikes,
-such as a Latin and a Cyrillic `a`, or names that differ by a zero-width space, aren't detected.
+A name is any word with no control character (U+0000 to U+001F, or U+007F to U+009F).
 
 | Step | What happens |
 |-|-|
@@ -172,6 +155,63 @@ A line such as `set max-offset 250ms` changes a setting for the whole run.
 | `startup-wait` | 2s | The longest that a restarted node waits, by its own clock, to hear that half its neighbors agree. One that was isolated waits with no limit |
 | `probe-every` | 1s | How often each node that isn't outside probes its neighbors |
 | `delay` | 5ms | Each link's delay at the start |
+
+## Limits
+A node can't see true time, and goes by its neighbors' answers, which may be old, slow or missing.
+
+### When a wrong clock can still stamp
+- **A restarted node that hears nobody stamps once its startup wait is over,** however wrong its
+  clock is, unless its disk says that it was isolated. Its clock may have gone bad while it was
+  down, or its disk may have been broken when it was isolated.
+- **`startup-wait` has to be longer than a round trip,** or it ends before any answer arrives. A
+  racing clock also cuts its own wait short.
+- **A jump shows only against the answers that a node holds.** It may hold none yet, as when its
+  neighbors have just been admitted and their answers are lost or still on their way. And an old
+  answer from a neighbor that once had the same error agrees with it. Either way, the node can go on
+  stamping from the wrong time until it hears more.
+- **Drift shows only in new answers,** so a node that drifts while it's cut off goes on stamping.
+- **A slow link can hide an error as large as its round trip,** on top of `max-offset`. That can
+  even free a runaway, since a vague new answer replaces an exact old one.
+- **A racing clock stretches the round trip that it measures,** and so can be admitted or freed
+  while it's far off.
+- **A dead member keeps its vote until it's retired.** Its last answer stands, and it counts as a
+  neighbor. So with one of three dead, a drifting survivor is never isolated.
+- **An isolated member's clock counts toward admitting a joiner.** So a runaway that's the last
+  member keeps a good joiner out, and admits one that shares its error, which then frees it. Mend a
+  last member's clock before others join it.
+
+### When a good node can be stopped
+- **When two nodes disagree, or two equal halves do, all of them stop.** Nothing tells them which
+  side is right.
+- **When the runaway of a pair is retired, the isolated survivor stays stopped** until a spare
+  joins, since it needs a neighbor to agree with it.
+- **A good node that hears only a bad one is held back,** as starting, until it hears a good one.
+- **Answers don't grow old.** So a good node is isolated if most of its neighbors had bad clocks
+  when it last heard each, even if only one was bad at a time. That lasts until it hears again.
+- **Setting a drifted clock right looks like a jump to its node.** So the node can be isolated until
+  its neighbors answer again, which a cut or a slow link delays.
+- **A spare can't be admitted if every member is dead for good.** The last member can't be retired,
+  and the spare needs its answer.
+
+### When a good node's message can be refused
+- **A stamp is never taken back.** A node that stamped while its clock was ahead has its messages
+  refused after it's mended, until time has nearly caught up.
+- **A stamp is judged by the receiver's wall clock alone,** even if the receiver's own stamps have
+  passed it. So if every clock is set back an hour, messages are refused for an hour.
+- **A good node passes on a fast neighbor's lead,** so a slow neighbor may refuse its message.
+- **A restart goes on from 1 ms past the ceiling.** So if `ceiling-lead` is `max-offset` or more,
+  the next stamp can be 1 ms too far ahead. Any delay usually hides that. But the message is refused
+  if it arrives in the millisecond in which the ceiling was saved, or just after, at a clock that's
+  a little slow.
+
+### What the simulation leaves out
+- It doesn't show how real servers would agree on a change of members.
+- A disk write either happens whole or fails, and nodes don't lie about their clocks.
+- Names that look alike aren't detected, such as a Latin and a Cyrillic `a`, or two that differ by a
+  zero-width space.
+
+### Time and memory
+No time or other duration may be longer than about 36,000 years.
 
 A late first step, such as a log's `1799301600s`, costs next to nothing. The output is as if every
 probe since 0 had been simulated, but only those of about the last round trip before it are.
@@ -275,8 +315,7 @@ stamp, a runaway beside a good member is never admitted, and once all is mended 
 Each running member that can reach a new one has to hear it within a round trip.
 
 **Checked at run time:** arithmetic overflow and indexes. The proofs are about calls that return,
-and don't show that a run ends. A simulated disk write either happens whole or fails, and nodes
-don't lie about their clocks.
+and don't show that a run ends.
 
 ## The code
 src/core/ has the rules that a node follows, and does no input or output: start at node.stet.
