@@ -1,21 +1,15 @@
 # causal: timestamps that respect causes
 
-Hybrid logical clocks for a group of servers, and a command that tries them on a simulated network.
-It takes traffic and clock faults, and prints the history in stamp order, with every refusal.
-
-- A **stamp** such as `1.000#2` is a wall clock reading in seconds, and a counter. It's later than
-  the node's last stamp, and than the stamp of the message that it's receiving.
-- Before it stamps, a node makes sure that a **ceiling** on its disk covers the stamp. After a crash
-  it goes on from that ceiling, whatever its wall clock says.
-- Nodes **probe** each other's wall clocks. One that most of its neighbors disagree with is
-  **isolated**, and issues no stamps until at least half of them, and at least one, agree with it.
-  Its disk remembers that, so a restart doesn't free it. Any other node is **starting**, and issues
-  none either, while more of its neighbors disagree with it than agree.
-- A node is a **member**, **joining** or **outside**. Only members stamp, and a node's **neighbors**
-  are the other members.
+Servers' clocks never quite agree, so their merged logs can show a reply before its request was
+sent. Hybrid logical clocks mend that. They give each event a stamp that stays near the wall clock,
+and that's always later than the stamps of its causes. This project has the rules that each server
+follows, and a command that tries them on a simulated network. You give the command a scenario of
+messages and faults, and it prints what happened in stamp order, with every refusal.
 
 ## Running it
-Build it with `stet build`, which writes tmp/main. It reads the file that you name, or standard input.
+Build the command with `stet build`, which writes tmp/main. It reads a scenario from the file that
+you name, or from standard input. In this one, db's clock is 200 ms slow when web sends it a
+request, and later db crashes:
 
     $ printf 'nodes web db\n0s clock db -200ms\n1s request web db\n2s crash db\n2s send web db\n' | tmp/main
     History, in stamp order
@@ -34,10 +28,70 @@ Build it with `stet build`, which writes tmp/main. It reads the file that you na
 
     5 stamped, 1 refused, 0 lost. Wall clocks alone would show 1 message received before being sent.
 
-WALL is what the node's clock showed, and TRUE is the simulation's time, which no node can see.
-`tmp/main examples/runaway.txt` shows a clock that runs away, and examples/faults.txt has the other
+WALL is what the node's clock showed, and TRUE is the simulation's time, which no node can see. By
+WALL, db replied at 0.805 to a request that wasn't sent until 1.000. By STAMP, the request comes
+first. Refusals and faults have no stamps, so they follow in a list of their own.
+
+`tmp/main examples/runaway.txt` shows a clock that runs away, and examples/faults.txt shows more
 faults. The exit code is 0 for any run, refusals or not, 1 for a mistake in the scenario, 2 for a
 bad command line or unreadable input, 3 if output was lost, and 141 if a pipe's reader went away.
+
+## How it works
+A **stamp** such as `1.000#2` is a wall clock reading in seconds, and a counter. It's later than the
+node's last stamp, and than the stamp of the message that it's receiving. Before it stamps, a node
+makes sure that a **ceiling** on its disk covers the stamp. After a crash it goes on from that
+ceiling, whatever its wall clock says.
+
+A node is a **member**, **joining** or **outside**. Only members stamp, and a node's **neighbors**
+are the other members. Each node regularly sends its neighbors a **probe**, which they answer with
+their wall clocks. A neighbor disagrees with the node if their clocks are more than `max-offset`
+apart, by more than the probe's round trip can explain. Otherwise it agrees, and until it has
+answered it does neither.
+
+A member is **isolated** when most of its neighbors disagree with it, which means more than half of
+them all. It then issues no stamps until at least half of them, and at least one, agree. Its disk
+remembers that, so a restart doesn't free it. A member is **starting**, and issues no stamps either,
+while it waits for its neighbors after a start or an isolation, or while more of them disagree with
+it than agree. Any other member is **trusted**.
+
+## Writing a scenario
+`nodes a b c` names members, and at least one is needed. `spares d e` names nodes that begin
+outside. Name a node before any step that uses it. A step is a time, such as `0s`, `250ms` or
+`1h30m`, and then one of the following. Steps may come in any order. A run ends when its last step
+is done and its last message has arrived.
+
+A line ends with LF, CR LF or a lone CR, and its words are separated by spaces, tabs or form feeds.
+`#` begins a comment at the start of a line, or after one of those. Directly after a word, as in
+`db#1`, it's a mistake. A comment may hold anything. Outside one, these spaces are mistakes too:
+U+00A0, U+1680, U+2000 to U+200A, U+2028, U+2029, U+202F, U+205F and U+3000.
+
+A name is any word with no control character (U+0000 to U+001F, or U+007F to U+009F).
+
+| Step | What happens |
+|-|-|
+| `local a` | a stamps an event of its own |
+| `send a b` | a sends b a message |
+| `request a b` | The same, and b replies if it accepts it |
+| `clock a -2s` | a's wall clock jumps to this far from true time. `clock a 0s` mends it |
+| `drift a +0.5%` | a's clock runs this much fast from now on, from -100% (stopped) to +10000% |
+| `crash a`, `restart a` | a loses all but its disk, or starts again from it, even if it was up |
+| `shut-down a` | a lowers its ceiling toward its wall clock, and then goes down as in a crash. It's ignored if a is already down |
+| `break-disk a`, `mend-disk a` | a can't save a ceiling or an isolation, or can again |
+| `cut a b`, `heal a b` | The link is cut or healed, both ways. Without b, all of a's links are |
+| `delay a b 300ms` | What a sends to b takes this long from now on |
+| `retire a` | a goes outside, up or down, and keeps its disk and clock. It's ignored if a is the last member, or is already outside |
+| `join a` | a starts from its disk, even if it was down, and probes the members until it's admitted. It's ignored unless a is outside |
+| `wait` | Nothing, but the run lasts until then |
+
+A line such as `set max-offset 250ms` changes a setting for the whole run.
+
+| Setting | Default | What it is |
+|-|-|-|
+| `max-offset` | 500ms | How far clocks may differ, and how far in the future a message's stamp may be |
+| `ceiling-lead` | 100ms | How far past the wall clock a new ceiling is put. If `max-offset` is less, that's used instead |
+| `startup-wait` | 2s | The longest that a restarted node waits, by its own clock, to hear that half its neighbors agree. One that was isolated waits with no limit |
+| `probe-every` | 1s | How often each node that's up, and isn't outside, probes its neighbors |
+| `delay` | 5ms | Each link's delay at the start |
 
 ## Shutting a node down
 A ceiling is saved ahead of time, so after a crash and a quick restart a node's stamps jump into the
@@ -117,45 +171,6 @@ goes on joining. Once it's admitted, the other members and joiners probe it at o
 counts for them a round trip later. A change of members holds everywhere at once, whatever is cut or
 down.
 
-## Scenarios
-`nodes a b c` names members, and at least one is needed. `spares d e` names nodes that begin
-outside. Name a node before any step that uses it. A step is a time, such as `0s`, `250ms` or
-`1h30m`, and then one of the following. Steps may come in any order. A run ends when its last step
-is done and its last message has arrived.
-
-A line ends with LF, CR LF or a lone CR, and its words are separated by spaces, tabs or form feeds.
-`#` begins a comment at the start of a line, or after one of those. Directly after a word, as in
-`db#1`, it's a mistake. A comment may hold anything. Outside one, these spaces are mistakes too:
-U+00A0, U+1680, U+2000 to U+200A, U+2028, U+2029, U+202F, U+205F and U+3000.
-
-A name is any word with no control character (U+0000 to U+001F, or U+007F to U+009F).
-
-| Step | What happens |
-|-|-|
-| `local a` | a stamps an event of its own |
-| `send a b` | a sends b a message |
-| `request a b` | The same, and b replies if it accepts it |
-| `clock a -2s` | a's wall clock jumps to this far from true time. `clock a 0s` mends it |
-| `drift a +0.5%` | a's clock runs this much fast from now on, from -100% (stopped) to +10000% |
-| `crash a`, `restart a` | a loses all but its disk, or starts again from it, even if it was up |
-| `shut-down a` | a lowers its ceiling toward its wall clock, and then goes down as in a crash. It's ignored if a is already down |
-| `break-disk a`, `mend-disk a` | a can't save a ceiling or an isolation, or can again |
-| `cut a b`, `heal a b` | The link is cut or healed, both ways. Without b, all of a's links are |
-| `delay a b 300ms` | What a sends to b takes this long from now on |
-| `retire a` | a goes outside, up or down, and keeps its disk and clock. It's ignored if a is the last member, or is already outside |
-| `join a` | a starts from its disk, even if it was down, and probes the members until it's admitted. It's ignored unless a is outside |
-| `wait` | Nothing, but the run lasts until then |
-
-A line such as `set max-offset 250ms` changes a setting for the whole run.
-
-| Setting | Default | What it is |
-|-|-|-|
-| `max-offset` | 500ms | How far clocks may differ, and how far in the future a message's stamp may be |
-| `ceiling-lead` | 100ms | How far past the wall clock a new ceiling is put. If `max-offset` is less, that's used instead |
-| `startup-wait` | 2s | The longest that a restarted node waits, by its own clock, to hear that half its neighbors agree. One that was isolated waits with no limit |
-| `probe-every` | 1s | How often each node that isn't outside probes its neighbors |
-| `delay` | 5ms | Each link's delay at the start |
-
 ## Limits
 A node can't see true time, and goes by its neighbors' answers, which may be old, slow or missing.
 
@@ -225,9 +240,17 @@ their way, even those from before the first step. For months or years of quiet o
 for 1,000. The history is held in memory: a million requests take about 6 s and 2 GB.
 
 ## What's proved, and what's tested
-The proofs go by what a node can see. Its wall clock may be wrong. Whether a neighbor agrees with it
-is judged by a **reading**, the neighbor's latest answer to a probe, which may be old or missing. So
-it isn't proved that a runaway never stamps, or that stamps stay near true time.
+You can rely on three things, which are proved whatever the clocks do. An accepted message's receipt
+is stamped later than its sending. A node's stamps strictly increase, even across restarts. And a
+stamp that's too far in the future is refused, without moving the receiver's clock. It's also proved
+that a node stamps nothing while more of the answers that it holds disagree with it than agree.
+
+It's only tested that those answers are gathered, and so that a runaway is noticed at all. Reading
+the scenario and printing the history are only tested too. It isn't proved that a runaway never
+stamps, or that stamps stay near true time, and Limits, above, gives cases where neither holds.
+
+The rest of this section gives the details. The proofs go by what a node can see: its own wall
+clock, and a **reading** of each neighbor, which is that neighbor's latest answer to a probe.
 
 **Proved of a simulated machine and the node on it,** for any settings, clock readings, messages,
 shut-downs, restarts, disk failures and changes of members:
@@ -318,7 +341,16 @@ Each running member that can reach a new one has to hear it within a round trip.
 and don't show that a run ends.
 
 ## The code
-src/core/ has the rules that a node follows, and does no input or output: start at node.stet.
-src/simulator/ has the machines, the network and the scenarios. Its machine.stet has the claims that
-span restarts, cluster.stet those about a run, and model.tests the plain model. NOTES.md lists the
-decisions made where SPEC.md is silent.
+- src/core/ has the rules that a node follows, and does no input or output. Start at node.stet.
+- src/simulator/ has the machines, the network and the scenarios. machine.stet has the claims that
+  span restarts. cluster.stet runs a scenario and has the claims about a run, and its parts in
+  cluster/ deal with traffic, faults, standings and membership.
+- A module's worked examples are in the .tests file beside it. src/histories/ has whole outputs of
+  the command, by subject, and test/ has scripts that run the built program.
+- In src/simulator/, storms.tests generates the storms, and model.tests is the plain model. The
+  storms are checked in whole_history.tests, storm_rules.tests and true_time.tests.
+  known_limits.tests has examples of the limits above.
+
+Run `stet test --scripts` for the tests, and `stet prove` for the proofs. The model and the spec
+functions repeat the rules on purpose, so keep them apart from the code that they check. NOTES.md
+has the rules that must always hold, and the finer ones that this page leaves out.
