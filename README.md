@@ -124,11 +124,11 @@ to the node's wall clock, and then takes the node down:
 
     3 stamped, 0 refused, 0 lost. Wall clocks alone would show 1 message received before being sent.
 
-**The ceiling never falls below the node's last stamp,** or its stamps could repeat or go back. So it
-stops short of the wall clock if a backward jump, a fast neighbor's message or a restart has left the
-stamps ahead. It stays as it is if the wall clock has already reached it, if the disk is broken, or
-if the node hasn't stamped since it started, and so can't tell how far its stamps had got. The line
-is then just `shut down`.
+The ceiling never falls below the node's last stamp, or its stamps could repeat or go back. So it
+stops short of the wall clock if a backward jump, a fast neighbor's message or a restart has left
+the stamps ahead. It stays as it is if the wall clock has already reached it, if the disk is broken,
+or if the node hasn't stamped since it started, and so can't tell how far its stamps had got. The
+line is then just `shut down`.
 
 Any node that's up can be shut down, member or not, and whatever its standing. In all else it's like
 a crash: `restart` or `join` starts the node from its disk, and its next stamp is at least 1 ms past
@@ -196,8 +196,8 @@ A node can't see true time, and goes by its neighbors' answers, which may be old
   last member's clock before others join it.
 
 ### When a good node can be stopped
-- **When two nodes disagree, or two equal halves do, all of them stop.** Nothing tells them which
-  side is right.
+- **When a pair of members disagree, or two equal halves of a cluster do, all of them stop.**
+  Nothing tells them which side is right.
 - **When the runaway of a pair is retired, the isolated survivor stays stopped** until a spare
   joins, since it needs a neighbor to agree with it.
 - **A good node that hears only a bad one is held back,** as starting, until it hears a good one.
@@ -214,6 +214,8 @@ A node can't see true time, and goes by its neighbors' answers, which may be old
 - **A stamp is judged by the receiver's wall clock alone,** even if the receiver's own stamps have
   passed it. So if every clock is set back an hour, messages are refused for an hour.
 - **A good node passes on a fast neighbor's lead,** so a slow neighbor may refuse its message.
+- **A shut-down gives nothing back if the node hasn't stamped since it started.** So a slow neighbor
+  may still refuse its next message, as after a crash.
 - **A restart goes on from 1 ms past the ceiling.** So if `ceiling-lead` is `max-offset` or more,
   the next stamp can be 1 ms too far ahead. Any delay usually hides that. But the message is refused
   if it arrives in the millisecond in which the ceiling was saved, or just after, at a clock that's

@@ -111,6 +111,12 @@ test "a good node passes on a fast neighbor's lead, and a slow one refuses it" {
     == "2@1015 refused too_far_ahead(585)"
 }
 
+test "a shut-down gives nothing back if the node hasn't stamped since it started" {
+  restarted = "set ceiling-lead 500ms; 0s clock b -300ms; 1s local a; 1010ms restart a"
+  expect troubles_of(1, "{restarted}; 1050ms shut-down a; 1100ms restart a; 1200ms send a b")
+    == "1@1205 refused too_far_ahead(596)"
+}
+
 test "a message that arrives in the millisecond of its sender's last ceiling can be refused" {
   steps =
     "set max-offset 50ms; set delay 0s; 1s local a; 1s restart a; 1s send a b; 1001ms send a c"
