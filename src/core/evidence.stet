@@ -47,9 +47,9 @@ pub fn Reading.disagrees(self, now: Now, max_offset: Millis) -> Bool {
 
   claim result == is_against(self, now, max_offset)
 
-  earliest = @wall + (now.uptime - @answered_at)
-  latest = @wall + (now.uptime - @asked_at)
-  now.wall < earliest - max_offset or now.wall > latest + max_offset
+  // Each clock is taken back to an uptime of 0, so that our side is the same for every reading.
+  ours = now.wall - now.uptime
+  ours + max_offset < @wall - @answered_at or ours - max_offset > @wall - @asked_at
 }
 
 // Each list has one place for each node, so nobody can be counted twice.

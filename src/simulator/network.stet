@@ -34,8 +34,14 @@ fn arrives_before<T>(a: Delivery<T>, b: Delivery<T>) -> Bool {
   (a.time, a.sequence) < (b.time, b.sequence)
 }
 
-// Returns false if the packet is lost.
-pub fn Network.send(edit self, time: Millis, from: NodeId, to: NodeId, take packet: T) -> Bool {
+// Returns false if the packet is lost. It's inline because a quiet run does little else.
+pub inline fn Network.send(
+  edit self,
+  time: Millis,
+  from: NodeId,
+  to: NodeId,
+  take packet: T,
+) -> Bool {
   link = @links[from][to]
   if link.is_cut { return false }
   @packets_sent += 1
