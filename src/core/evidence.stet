@@ -107,7 +107,10 @@ pub fn Evidence.votes(self, now: Now, max_offset: Millis) -> Votes {
   claim result.against == count_against(@readings, now, max_offset)
   claim result.neighbors == @neighbors and result.agreeing + result.against <= @neighbors
 
+  // Those that agree and those that disagree are all neighbors.
   proof only_neighbors_are_heard(@readings, @is_neighbor)
+
+  // This is why one count is enough: the rest of those that were heard agree.
   proof counts_add_up(@readings, now, max_offset)
   against = @readings.count(held => held is some(reading) and reading.disagrees(now, max_offset))
   Votes { agreeing: @heard - against, against, neighbors: @neighbors }
